@@ -1,0 +1,14 @@
+# Notes
+
+## Open questions about the spec
+- **Which speed is the "true value"?** Here it's the calibrated airspeed, which a perfect instrument would show, so that indicated minus true is the error and nothing else. The caller already has the true airspeed. Altitude is pressure altitude, for the same reason.
+- **When can a fault "reach" a reading?** Here, when air can get from the sensor to the faulty passage. A tube that's blocked completely is listed on both of its sides, and hides the faults beyond it. How large the error is plays no part.
+- **Is lag a fault? Is a dead heater?** Here neither is. Healthy lines lag, and the blockage or the ice that makes them lag more is what's listed.
+
+## Rules that must always hold
+1. A fault never changes the reading of an instrument that isn't connected to its line.
+2. A completely sealed line, or a sealed part of one, keeps exactly the air that it has trapped.
+3. A reading lists every active fault that can reach it, once, and no other, even when all the sensors agree.
+4. The true values come from the flight path alone, and healthy instruments settle on them.
+5. The errors are the ones a pilot is taught to expect, whatever the length of the caller's steps.
+6. A call with a bad number is refused and changes nothing. No accepted call gives a reading that isn't a finite number.

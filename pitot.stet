@@ -1,0 +1,1 @@
+// Simulates the air lines and pressure sensors behind airspeed, altitude and climb rate.
