@@ -1,0 +1,41 @@
+import ./refusal { Refusal }
+import ./samples { cruise }
+
+test "a leg moves steadily from one flight to the next" {
+  leg = Leg.new(cruise(1000.0, 100.0), cruise(1020.0, 110.0), 2.0)
+  expect leg.ticks == 400 and leg.tick_seconds() == 0.005 and leg.climb_rate() == 10.0
+  expect leg.flight_after(199) == cruise(1010.0, 105.0)
+  expect leg.flight_after(399) == leg.to
+}
+
+test "the shortest leg has one tick" { expect Leg.new(cruise(0.0), cruise(0.0), 1e-6).ticks == 1 }
+
+test "a leg has to take some time, and no more than a day" {
+  seconds = each(0.0, -1.0, 86_401.0, F64.nan(), F64.infinity())
+  expect Leg.new(cruise(0.0), cruise(0.0), seconds) fails Refusal { reason: :out_of_range, .. }
+}
+
+test "each number of a flight is checked" {
+  bad = each(-3000.0, 1e6, F64.nan())
+  flight = each(
+    Flight { ..cruise(0.0), altitude: bad },
+    Flight { ..cruise(0.0), true_airspeed: bad },
+    Flight { ..cruise(0.0), air_temperature: bad },
+    Flight { ..cruise(0.0), line_temperature: bad },
+    Flight { ..cruise(0.0), cabin_pressure: bad },
+  )
+  expect flight.check() fails Refusal { reason: :out_of_range, .. }
+}
+
+test "a temperature in Celsius is refused by name" {
+  expect Flight { ..cruise(0.0), air_temperature: 15.0 }.check() fails Refusal {
+    reason: :out_of_range,
+    message: "air_temperature is 15, but must be from 150 to 500",
+  }
+}
+
+test "slow oncoming air adds half its density times its speed squared" {
+  around = Flight { ..cruise(0.0, 10.0), air_temperature: 288.15 }.surroundings()
+  expect around.pressure_of(:outside) == 101_325.0 and around.pressure_of(:cabin) == 80_000.0
+  expect around.pressure_of(:oncoming).is_near(101_325.0 + 61.25, 0.02)
+}
