@@ -1,6 +1,7 @@
 // Flights and parts that several files of tests use.
 
 import ./flight { Flight }
+import ./passage { Opening, Passage, Tube }
 
 // Mild, dry air, with the cabin at about 2,000 m.
 pub fn cruise(altitude: F64, true_airspeed: F64 = 100.0) -> Flight {
@@ -11,4 +12,12 @@ pub fn cruise(altitude: F64, true_airspeed: F64 = 100.0) -> Flight {
     line_temperature: 290.0,
     cabin_pressure: 80_000.0,
   }
+}
+
+pub fn tube(from: Int, to: Int, bore: F64 = 0.004, length: F64 = 2.0) -> Passage {
+  :tube(Tube { from, to, bore, length })
+}
+
+pub fn static_port(chamber: Int) -> Passage {
+  :opening(Opening { chamber, faces: :outside, bore: 0.002, length: 0.003 })
 }

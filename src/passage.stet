@@ -1,0 +1,88 @@
+// The ways that air gets into, along and out of a line, and how fast it flows through them.
+
+import math { pi }
+import ./atmosphere { gas_constant }
+import ./flight { Air }
+import ./refusal { Refusal, check_index, check_range }
+
+// Joins two chambers of a line, each of which gets half of its volume. Here and in the other
+// passages, a bore is a diameter from 0.000001 to 0.025 m, and a length is from 0 to 1,000 m.
+pub data Tube { from: Int, to: Int, bore: F64, length: F64 }
+
+// A hole that's there by design, such as a pitot tube's mouth, its drain or a static port.
+pub data Opening { chamber: Int, faces: Air, bore: F64, length: F64 }
+
+pub type Passage = tube(Tube) | opening(Opening)
+
+// A passage leads from a chamber to one of these.
+pub type End = chamber(Int) | air(Air)
+
+pub fn Passage.start(self) -> Int {
+  match self {
+    :tube(tube) => tube.from
+    :opening(opening) => opening.chamber
+  }
+}
+
+pub fn Passage.end(self) -> End {
+  match self {
+    :tube(tube) => :chamber(tube.to)
+    :opening(opening) => :air(opening.faces)
+  }
+}
+
+pub fn Passage.bore(self) -> F64 {
+  match self {
+    :tube(tube) => tube.bore
+    :opening(opening) => opening.bore
+  }
+}
+
+pub fn Passage.length(self) -> F64 {
+  match self {
+    :tube(tube) => tube.length
+    :opening(opening) => opening.length
+  }
+}
+
+pub fn Passage.check(self, chamber_count: Int) {
+  check_index("chamber", @start(), chamber_count)
+  check_range("bore", @bore(), 1e-6, 0.025)
+  check_range("length", @length(), 0.0, 1000.0)
+
+  if self is :tube(tube) {
+    check_index("chamber", tube.to, chamber_count)
+    if tube.from == tube.to {
+      fail Refusal { reason: :wrong_part, message: "a tube can't join a chamber to itself" }
+    }
+  }
+}
+
+pub fn Tube.volume(self) -> F64 { area(@bore) * @length }
+
+// Entering and leaving a passage cost half a dynamic pressure and a whole one.
+const end_losses = 1.5
+
+// Even a hole in a thin wall has the friction of a tube this many bores long (Sampson's flow).
+const end_length_in_bores = 3.0 * pi / 16.0
+
+// Returns the flow for each pascal between two pressures, in kg/(s Pa).
+//
+// The drop in pressure is `friction * speed + inertia * speed²`. Friction (Poiseuille's law) rules
+// in a long tube, where it causes lag. Inertia rules in a hole, whose flow goes by the square root
+// of the drop.
+pub fn conductance(bore: F64, length: F64, near: F64, far: F64, temperature: F64) -> F64 {
+  density = (near + far) / (2.0 * gas_constant * temperature)
+  friction = 32.0 * viscosity(temperature) * (length + end_length_in_bores * bore) / (bore * bore)
+  inertia = end_losses * density / 2.0
+  drop = (near - far).abs()
+  speed_per_pascal = 2.0 / (friction + (friction * friction + 4.0 * inertia * drop).sqrt())
+  density * area(bore) * speed_per_pascal
+}
+
+fn area(bore: F64) -> F64 { pi * bore * bore / 4.0 }
+
+// Sutherland's law, in Pa s.
+fn viscosity(temperature: F64) -> F64 {
+  1.458e-6 * temperature * temperature.sqrt() / (temperature + 110.4)
+}

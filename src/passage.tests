@@ -1,0 +1,26 @@
+import ./samples { static_port, tube }
+
+test "a long tube follows Poiseuille's law" {
+  expected = 1.225 * pi * 0.004.powi(4) / (128.0 * 1.7894e-5 * 10.0)
+  expect (conductance(0.004, 10.0, 101_325.0, 101_324.0, 288.15) / expected).is_near(1.0, 0.002)
+}
+
+test "four times the drop across a hole doubles its flow" {
+  gentle = 1000.0 * conductance(0.002, 0.0, 90_500.0, 89_500.0, 288.15)
+  strong = 4000.0 * conductance(0.002, 0.0, 92_000.0, 88_000.0, 288.15)
+  expect (strong / gentle).is_near(2.0, 0.01)
+}
+
+test "a hole into a vacuum passes within a fifth of choked flow" {
+  choked = 0.0404 * area(0.001) * 100_000.0 / 288.15.sqrt()
+  expect (100_000.0 * conductance(0.001, 0.0, 100_000.0, 0.0, 288.15) / choked).is_near(1.0, 0.2)
+}
+
+test "a passage has to fit its line" {
+  expect tube(0, 1).check(2) succeeds
+  expect tube(0, 2).check(2) fails Refusal { reason: :no_such_part, .. }
+  expect static_port(-1).check(2) fails Refusal { reason: :no_such_part, .. }
+  expect tube(1, 1).check(2) fails Refusal { reason: :wrong_part, .. }
+  expect tube(0, 1, bore: each(0.0, 4.0)).check(2) fails Refusal { reason: :out_of_range, .. }
+  expect tube(0, 1, length: -1.0).check(2) fails Refusal { reason: :out_of_range, .. }
+}
