@@ -2,6 +2,7 @@
 
 import ./flight { Flight }
 import ./passage { Opening, Passage, Tube }
+import ./plumbing { Chamber, LineLayout }
 
 // Mild, dry air, with the cabin at about 2,000 m.
 pub fn cruise(altitude: F64, true_airspeed: F64 = 100.0) -> Flight {
@@ -20,4 +21,17 @@ pub fn tube(from: Int, to: Int, bore: F64 = 0.004, length: F64 = 2.0) -> Passage
 
 pub fn static_port(chamber: Int) -> Passage {
   :opening(Opening { chamber, faces: :outside, bore: 0.002, length: 0.003 })
+}
+
+pub fn pitot_mouth(chamber: Int) -> Passage {
+  :opening(Opening { chamber, faces: :oncoming, bore: 0.005, length: 0.02 })
+}
+
+pub fn drain(chamber: Int) -> Passage {
+  :opening(Opening { chamber, faces: :outside, bore: 0.0007, length: 0.001 })
+}
+
+// Each chamber holds 100 ml.
+pub fn line_of(chamber_count: Int, passages: [Passage]) -> LineLayout {
+  LineLayout { chambers: List.filled(chamber_count, Chamber { volume: 1e-4 }), passages }
 }

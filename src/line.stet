@@ -1,0 +1,54 @@
+// One line as it is now. Lines share nothing, so each is stepped by itself.
+
+import ./flight { Flight, Leg }
+import ./plumbing { LineLayout, Plumbing }
+
+const femtograms_per_kg = 1e18
+
+pub type Line {
+  plumbing: Plumbing,
+
+  // Each chamber's air, in femtograms. Flows are worked out in floats but moved as whole numbers,
+  // so rounding can't make or lose any air.
+  pub readonly air: List<Int>,
+  temperature: F64,
+}
+
+// Makes a healthy line that has settled in this flight.
+pub fn Line.new(layout: LineLayout, flight: Flight) -> Line {
+  plumbing = Plumbing.new(layout)
+  bores = plumbing.passages.map(passage => passage.bore())
+  pressures = plumbing.settled_pressures(bores, flight.surroundings())
+  air = List.filled_by(pressures.size, chamber => {
+    femtograms(pressures[chamber] * plumbing.capacity(chamber, flight.line_temperature))
+  })
+
+  Line { plumbing, air, temperature: flight.line_temperature }
+}
+
+pub fn Line.pressure(self, chamber: Int) -> F64 {
+  F64(@air[chamber]) / femtograms_per_kg / @plumbing.capacity(chamber, @temperature)
+}
+
+pub fn Line.fly(edit self, leg: Leg) {
+  for tick in 0..leg.ticks { @tick(leg.flight_after(tick), leg.tick_seconds()) }
+}
+
+fn Line.tick(edit self, flight: Flight, seconds: F64) {
+  @temperature = flight.line_temperature
+  bores = @plumbing.passages.map(passage => passage.bore())
+  pressures = List.filled_by(@air.size, chamber => @pressure(chamber))
+  @move_air(@plumbing.flows(bores, pressures, flight.surroundings(), seconds))
+}
+
+fn Line.move_air(edit self, flows: [F64]) {
+  for at, passage in @plumbing.passages {
+    amount = femtograms(flows[at])
+    @air[passage.start()] -= amount
+    if passage.end() is :chamber(end) { @air[end] += amount }
+  }
+}
+
+fn femtograms(kg: F64) -> Int {
+  (kg * femtograms_per_kg).round().to_int() else panic("the ranges keep a mass of air under 9 kg")
+}

@@ -1,0 +1,52 @@
+import ./refusal { Refusal }
+import ./samples { cruise, drain, line_of, pitot_mouth, static_port, tube }
+
+test "a pitot line starts settled, and its drain costs it very little" {
+  flight = cruise(3000.0)
+  around = flight.surroundings()
+  var line = Line.new(line_of(2, [pitot_mouth(0), drain(0), tube(0, 1)]), flight)
+  first = line.pressure(1)
+  expect 0.0001 < (around.oncoming - first) / (around.oncoming - around.outside) < 0.001
+
+  line.fly(Leg.new(flight, flight, 1.0))
+  expect line.pressure(1).is_near(first, 1e-5)
+}
+
+test "in a steady climb, a thin tube lags by the textbook's time constant" {
+  var line = Line.new(line_of(2, [static_port(0), tube(0, 1, 0.001, 1.0)]), cruise(0.0))
+  line.fly(Leg.new(cruise(0.0), cruise(10.0), 10.0))
+
+  // That's 128 * viscosity * length * volume / (pi * bore⁴ * pressure), and a meter is 12 Pa.
+  lag_seconds = (line.pressure(1) - cruise(10.0).surroundings().outside) / 12.0
+  expect lag_seconds.is_near(0.728, 0.005)
+}
+
+test "a jump in pressure doesn't overshoot" {
+  layout = line_of(3, [pitot_mouth(0), tube(0, 1, 0.025, 0.0), tube(1, 2)])
+  var line = Line.new(layout, cruise(0.0, 0.0))
+  flight = cruise(0.0, 200.0)
+  for _ in 0..200 {
+    line.tick(flight, 0.005)
+    for chamber in 0..3 {
+      expect line.pressure(chamber) < flight.surroundings().oncoming + 1e-5
+    }
+  }
+
+  expect line.pressure(2).is_near(flight.surroundings().oncoming, 1e-5)
+}
+
+test "a refusal says which part of the layout is wrong" {
+  expect Line.new(line_of(1, [static_port(0), tube(0, 1)]), cruise(0.0)) fails Refusal {
+    reason: :no_such_part,
+    message: "passage 1: there is no chamber 1",
+  }
+}
+
+test "a chamber needs a volume, which may come from its tubes alone" {
+  var layout = line_of(3, [tube(0, 1)])
+  layout.chambers[1].volume = 0.0
+  expect Line.new(layout, cruise(0.0)).pressure(1).is_near(101_325.0, 1e-4)
+
+  layout.chambers[2].volume = each(0.0, -1e-4, 1.0, F64.nan())
+  expect Line.new(layout, cruise(0.0)) fails Refusal { reason: :out_of_range, .. }
+}

@@ -1,0 +1,133 @@
+// The fixed shape of one line, and the flows that a set of pressures drives through it.
+
+import ./atmosphere { gas_constant }
+import ./flight { Surroundings }
+import ./network { Network, Node }
+import ./passage { Passage, conductance }
+import ./refusal { check_range }
+
+// A space that has one pressure, such as a probe's body, a tee or a sensor's cavity. With its
+// halves of the tubes that join it, it has to hold from 1e-7 to 0.05 m³ (0.1 ml to 50 liters).
+pub data Chamber { volume: F64 }
+
+// A pitot line or a static line. Its tubes may branch and form rings. Chambers and passages are
+// named by their positions in these lists, from 0.
+pub data LineLayout { chambers: List<Chamber>, passages: List<Passage> }
+
+// A line counts its air in whole femtograms. In a smaller chamber than this the count would be
+// coarse, and in a larger one it could overflow.
+const min_volume = 1e-7
+const max_volume = 0.05
+
+pub type Plumbing {
+  pub readonly passages: List<Passage>,
+  volumes: List<F64>,
+  network: Network,  // It has a node for each chamber, and an edge for each tube.
+}
+
+pub fn Plumbing.new(layout: LineLayout) -> Plumbing {
+  var volumes = layout.chambers.map(chamber => chamber.volume), edges = List<(Int, Int)>()
+  for at, passage in layout.passages {
+    passage.check(volumes.size) catch refusal { fail refusal.about("passage {at}") }
+    :tube(tube) = passage else continue
+    volumes[tube.from] += tube.volume() / 2.0
+    volumes[tube.to] += tube.volume() / 2.0
+    edges.push((tube.from, tube.to))
+  }
+
+  for at, chamber in layout.chambers {
+    check_range("chamber {at}: volume", chamber.volume, 0.0, max_volume)
+    check_range("chamber {at}: volume with tubes", volumes[at], min_volume, max_volume)
+  }
+
+  Plumbing { passages: layout.passages, volumes, network: Network.new(volumes.size, edges) }
+}
+
+// Returns the air that a chamber holds for each pascal, in kg.
+pub fn Plumbing.capacity(self, chamber: Int, temperature: F64) -> F64 {
+  @volumes[chamber] / (gas_constant * temperature)
+}
+
+// Returns the air, in kg, that goes from each passage's start to its end in a short time. `bores`
+// has each passage's width now.
+pub fn Plumbing.flows(
+  self,
+  bores: [F64],
+  pressures: [F64],
+  around: Surroundings,
+  seconds: F64,
+) -> List<F64> {
+  conductances = @conductances(bores, pressures, around)
+  changes = @pressure_changes(conductances, pressures, around, seconds)
+
+  List.filled_by(@passages.size, at => {
+    passage = @passages[at]
+    drop = pressures[passage.start()] - end_pressure(passage, pressures, around)
+    end_change = if passage.end() is :chamber(end) { changes[end] } else { 0.0 }
+
+    // Adding the small changes to the large pressures first would round them away.
+    conductances[at] * seconds * (drop + (changes[passage.start()] - end_change))
+  })
+}
+
+// Each pass at least halves the error in the conductances, so this many leave only rounding.
+const settling_passes = 60
+const settling_seconds = 1e9
+
+// Returns the pressures that a line ends up with in steady surroundings. A part that has no
+// opening is filled with outside air.
+pub fn Plumbing.settled_pressures(self, bores: [F64], around: Surroundings) -> List<F64> {
+  var pressures = List.filled(@volumes.size, around.outside)
+  for _ in 0..settling_passes {
+    conductances = @conductances(bores, pressures, around)
+    changes = @pressure_changes(conductances, pressures, around, settling_seconds)
+    for chamber, change in changes { pressures[chamber] += change }
+  }
+
+  pressures
+}
+
+fn Plumbing.conductances(self, bores: [F64], pressures: [F64], around: Surroundings) -> List<F64> {
+  List.filled_by(@passages.size, at => {
+    passage = @passages[at]
+    (near, far) = (pressures[passage.start()], end_pressure(passage, pressures, around))
+    conductance(bores[at], passage.length(), near, far, around.line_temperature)
+  })
+}
+
+// Takes a backward Euler step, in which each chamber gains what flows in at the new pressures. A
+// short, wide tube evens out in microseconds, so an explicit step would overshoot and ring.
+fn Plumbing.pressure_changes(
+  self,
+  conductances: [F64],
+  pressures: [F64],
+  around: Surroundings,
+  seconds: F64,
+) -> List<F64> {
+  var nodes = List.filled_by(@volumes.size, chamber => {
+    Node { grounding: @capacity(chamber, around.line_temperature) / seconds, supply: 0.0 }
+  })
+
+  var tube_conductances = List<F64>()
+  for at, passage in @passages {
+    start = passage.start()
+    outflow = conductances[at] * (pressures[start] - end_pressure(passage, pressures, around))
+    nodes[start].supply -= outflow
+    match passage.end() {
+      :air(_) => nodes[start].grounding += conductances[at]
+      :chamber(end) => {
+        nodes[end].supply += outflow
+        tube_conductances.push(conductances[at])
+      }
+    }
+  }
+
+  @network.solve(nodes, tube_conductances)
+}
+
+fn end_pressure(passage: Passage, pressures: [F64], around: Surroundings) -> F64 {
+  match passage.end() {
+    :chamber(end) => pressures[end]
+    :air(air) => around.pressure_of(air)
+  }
+}
