@@ -1,1 +1,85 @@
-// Simulates the air lines and pressure sensors behind airspeed, altitude and climb rate.
+// Simulates the air lines and pressure sensors behind airspeed, altitude and climb rate. Units are
+// SI, and parts are named by their positions in the caller's lists, from 0.
+
+import ./src/airspeed
+import ./src/atmosphere
+import ./src/flight { Flight, Leg }
+import ./src/line { Line }
+import ./src/plumbing { LineLayout }
+import ./src/refusal { Refusal, check_index }
+import ./src/sensor { Sensor, Tap }
+
+// An aircraft's lines and sensors, at one moment of a flight.
+pub type System {
+  lines: List<Line>,
+  sensors: List<Sensor>,
+  flight: Flight,
+  true_climb_rate: F64 = 0.0,
+}
+
+// Calibrated airspeed in m/s, pressure altitude in m, or climb rate in m/s.
+pub data Reading {
+  indicated: F64,
+  true_value: F64,  // What a perfect instrument would show. A climb rate is that of the last step.
+}
+
+// Makes a healthy system that has settled in level flight. It keeps its own copy of the layout.
+export fn System.new(layouts: [LineLayout], sensors: [Sensor], flight: Flight) -> System
+    fails Refusal {
+  flight.check()
+
+  var lines = List<Line>()
+  for at, layout in layouts {
+    line = Line.new(layout, flight) catch refusal { fail refusal.about("line {at}") }
+    lines.push(line)
+  }
+
+  for at, sensor in sensors {
+    sensor.check(lines) catch refusal { fail refusal.about("sensor {at}") }
+    if sensor is :climb_rate(climb) {
+      lines[climb.tap.line].add_climb_meter(at, climb.tap.chamber, climb.lag)
+    }
+  }
+
+  System { lines, sensors, flight }
+}
+
+// Flies at a steady rate from the last flight to this one, in 0.000001 to 86,400 seconds.
+export fn System.step(edit self, flight: Flight, seconds: F64) fails Refusal {
+  claim if fails { identical(self, old self) }
+
+  leg = Leg.new(@flight, flight, seconds)
+  for edit line in @lines { line.fly(leg) }
+  @flight = flight
+  @true_climb_rate = leg.climb_rate()
+}
+
+export fn System.read(self, sensor: Int) -> Reading fails Refusal {
+  check_index("sensor", sensor, @sensors.size)
+  Reading { indicated: @indicated(sensor), true_value: @true_value(@sensors[sensor]) }
+}
+
+// Returns the pressure in a chamber, in Pa.
+export fn System.pressure(self, tap: Tap) -> F64 fails Refusal {
+  tap.check(@lines)
+  @pressure_at(tap)
+}
+
+fn System.pressure_at(self, tap: Tap) -> F64 { @lines[tap.line].pressure(tap.chamber) }
+
+fn System.indicated(self, sensor: Int) -> F64 {
+  match @sensors[sensor] {
+    :airspeed(taps) =>
+      airspeed.calibrated(@pressure_at(taps.pitot_tap) - @pressure_at(taps.static_tap))
+    :altitude(tap) => atmosphere.altitude_at(@pressure_at(tap))
+    :climb_rate(climb) => @lines[climb.tap.line].climb_rate(sensor)
+  }
+}
+
+fn System.true_value(self, sensor: Sensor) -> F64 {
+  match sensor {
+    :airspeed(_) => @flight.calibrated_airspeed()
+    :altitude(_) => @flight.altitude
+    :climb_rate(_) => @true_climb_rate
+  }
+}

@@ -21,6 +21,11 @@ pub fn Flight.check(self) {
   check_range("cabin_pressure", @cabin_pressure, 500.0, 200_000.0)
 }
 
+pub fn Flight.calibrated_airspeed(self) -> F64 {
+  around = @surroundings()
+  airspeed.calibrated(around.oncoming - around.outside)
+}
+
 // The air that a hole in a line can lead to.
 pub type Air =
   | oncoming  // Outside air that's brought to a stop, as at the mouth of a pitot tube.

@@ -1,5 +1,6 @@
 // One line as it is now. Lines share nothing, so each is stepped by itself.
 
+import ./climb_meter { ClimbMeter }
 import ./flight { Flight, Leg }
 import ./plumbing { LineLayout, Plumbing }
 
@@ -12,6 +13,7 @@ pub type Line {
   // so rounding can't make or lose any air.
   pub readonly air: List<Int>,
   temperature: F64,
+  climb_meters: Map<Int, ClimbMeter> = Map(),  // The key is the sensor's number.
 }
 
 // Makes a healthy line that has settled in this flight.
@@ -30,6 +32,14 @@ pub fn Line.pressure(self, chamber: Int) -> F64 {
   F64(@air[chamber]) / femtograms_per_kg / @plumbing.capacity(chamber, @temperature)
 }
 
+pub fn Line.add_climb_meter(edit self, sensor: Int, chamber: Int, lag_seconds: F64) {
+  @climb_meters[sensor] = ClimbMeter.new(chamber, lag_seconds, @pressure(chamber))
+}
+
+pub fn Line.climb_rate(self, sensor: Int) -> F64 {
+  @climb_meters.get(sensor)?.rate else panic("each climb sensor has a meter on its line")
+}
+
 pub fn Line.fly(edit self, leg: Leg) {
   for tick in 0..leg.ticks { @tick(leg.flight_after(tick), leg.tick_seconds()) }
 }
@@ -37,9 +47,13 @@ pub fn Line.fly(edit self, leg: Leg) {
 fn Line.tick(edit self, flight: Flight, seconds: F64) {
   @temperature = flight.line_temperature
   bores = @plumbing.passages.map(passage => passage.bore())
-  pressures = List.filled_by(@air.size, chamber => @pressure(chamber))
-  @move_air(@plumbing.flows(bores, pressures, flight.surroundings(), seconds))
+  @move_air(@plumbing.flows(bores, @pressures(), flight.surroundings(), seconds))
+
+  pressures = @pressures()
+  for _, edit meter in @climb_meters { meter.follow(pressures[meter.chamber], seconds) }
 }
+
+fn Line.pressures(self) -> List<F64> { List.filled_by(@air.size, chamber => @pressure(chamber)) }
 
 fn Line.move_air(edit self, flows: [F64]) {
   for at, passage in @plumbing.passages {
