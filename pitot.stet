@@ -3,10 +3,11 @@
 
 import ./src/airspeed
 import ./src/atmosphere
+import ./src/fault { Fault }
 import ./src/flight { Flight, Leg }
 import ./src/line { Line }
 import ./src/plumbing { LineLayout }
-import ./src/refusal { Refusal, check_index }
+import ./src/refusal { Refusal, check_index, check_range }
 import ./src/sensor { Sensor, Tap }
 
 // An aircraft's lines and sensors, at one moment of a flight.
@@ -54,6 +55,20 @@ export fn System.step(edit self, flight: Flight, seconds: F64) fails Refusal {
   @true_climb_rate = leg.climb_rate()
 }
 
+// Starts, changes or clears a fault. The severity is from 0, which is healthy, to 1.
+export fn System.set_fault(edit self, fault: Fault, severity: F64) fails Refusal {
+  claim if fails { identical(self, old self) }
+
+  @check_fault(fault)
+  check_range("severity", severity, 0.0, 1.0)
+  @lines[fault.line].set_severity(fault.passage, fault.kind, severity)
+}
+
+export fn System.severity(self, fault: Fault) -> F64 fails Refusal {
+  @check_fault(fault)
+  @lines[fault.line].severity(fault.passage, fault.kind)
+}
+
 export fn System.read(self, sensor: Int) -> Reading fails Refusal {
   check_index("sensor", sensor, @sensors.size)
   Reading { indicated: @indicated(sensor), true_value: @true_value(@sensors[sensor]) }
@@ -63,6 +78,11 @@ export fn System.read(self, sensor: Int) -> Reading fails Refusal {
 export fn System.pressure(self, tap: Tap) -> F64 fails Refusal {
   tap.check(@lines)
   @pressure_at(tap)
+}
+
+fn System.check_fault(self, fault: Fault) {
+  check_index("line", fault.line, @lines.size)
+  @lines[fault.line].check_fault(fault.passage, fault.kind)
 }
 
 fn System.pressure_at(self, tap: Tap) -> F64 { @lines[tap.line].pressure(tap.chamber) }

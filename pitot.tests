@@ -1,4 +1,4 @@
-import ./src/samples { cruise, drain, line_of, pitot_mouth, static_port, tube }
+import ./src/samples { cabin_fitting, cruise, drain, line_of, pitot_mouth, static_port, tube }
 import ./src/sensor { AirspeedSensor, ClimbSensor }
 
 // A light aircraft has one pitot line and one static line, each with its sensors in chamber 1.
@@ -15,9 +15,15 @@ const panel: [Sensor; 3] = [
   :climb_rate(ClimbSensor { tap: static_tap, lag: 2.0 }),
 ]
 
+const blocked_mouth = Fault { kind: :blockage, line: 0, passage: 0 }
+const blocked_drain = Fault { kind: :blockage, line: 0, passage: 1 }
+const taped_port = Fault { kind: :blockage, line: 1, passage: 0 }
+const kinked_tube = Fault { kind: :blockage, line: 1, passage: 1 }
+const cabin_leak = Fault { kind: :leak, line: 1, passage: 2 }
+
 fn light_aircraft(flight: Flight, sensors: [Sensor] = panel) -> System {
   pitot_line = line_of(2, [pitot_mouth(0), drain(0), tube(0, 1)])
-  static_line = line_of(2, [static_port(0), tube(0, 1)])
+  static_line = line_of(2, [static_port(0), tube(0, 1), cabin_fitting(1)])
   System.new([pitot_line, static_line], sensors, flight)
 }
 
@@ -66,4 +72,82 @@ test "a bad lag, flight or sensor number is refused" {
   expect light_aircraft(cruise(0.0), [sensor]) fails Refusal { reason: :out_of_range, .. }
   expect light_aircraft(cruise(F64.nan())) fails Refusal { reason: :out_of_range, .. }
   expect light_aircraft(cruise(0.0)).read(each(-1, 3)) fails Refusal { reason: :no_such_part, .. }
+}
+
+test "with the mouth blocked, the drain lets the airspeed fall to zero" {
+  var system = light_aircraft(cruise(3000.0))
+  system.set_fault(blocked_mouth, 1.0)
+  system.step(cruise(3000.0), 0.3)
+  expect 30.0 < system.shows(speed) < 80.0
+
+  system.step(cruise(3000.0), 5.0)
+  expect system.shows(speed) < 0.01 and system.error(altimeter).abs() < 1e-5
+}
+
+test "with the drain blocked too, the airspeed follows altitude and not speed" {
+  var system = light_aircraft(cruise(3000.0))
+  first = system.shows(speed)
+  for fault in [blocked_mouth, blocked_drain] { system.set_fault(fault, 1.0) }
+  system.step(cruise(3000.0, 50.0), 5.0)
+  expect system.shows(speed) == first
+
+  system.step(cruise(3300.0, 50.0), 5.0)
+  expect system.shows(speed) > first + 20.0
+
+  system.step(cruise(2700.0, 50.0), 5.0)
+  expect system.shows(speed) < first - 20.0
+}
+
+test "a taped static port freezes the altimeter, and the airspeed reads low in a climb" {
+  var system = light_aircraft(cruise(0.0))
+  first = system.shows(altimeter)
+  system.set_fault(taped_port, 1.0)
+  system.step(cruise(200.0), 20.0)
+  expect system.shows(altimeter) == first and system.shows(climb) == 0.0
+  expect system.error(speed) < -15.0
+}
+
+test "trapped air's pressure follows its temperature" {
+  var system = light_aircraft(cruise(0.0))
+  system.set_fault(taped_port, 1.0)
+  system.step(Flight { ..cruise(0.0), line_temperature: 261.0 }, 5.0)
+  expect system.pressure(static_tap).is_near(101_325.0 * 0.9, 1e-4)
+}
+
+test "a kink makes the altimeter lag, but it gets there" {
+  var system = light_aircraft(cruise(0.0))
+  system.set_fault(kinked_tube, 0.75)
+  system.step(cruise(100.0), 10.0)
+  expect -18.0 < system.error(altimeter) < -15.0
+
+  system.step(cruise(100.0), 20.0)
+  expect system.error(altimeter).abs() < 0.001
+}
+
+test "a leak from a pressurized cabin makes altitude and airspeed read low, until it's mended" {
+  var system = light_aircraft(cruise(10_000.0, 230.0))
+  system.set_fault(cabin_leak, 0.8)
+  system.step(cruise(10_000.0, 230.0), 5.0)
+  expect system.severity(cabin_leak) == 0.8
+  expect system.error(altimeter) < -300.0 and system.error(speed) < -5.0
+
+  system.set_fault(cabin_leak, 0.0)
+  system.step(cruise(10_000.0, 230.0), 5.0)
+  expect system.error(altimeter).abs() < 1e-5
+}
+
+test "a fault has to suit its passage, and its severity is from 0 to 1" {
+  var system = light_aircraft(cruise(0.0))
+  for fault in [Fault { ..cabin_leak, line: 2 }, Fault { ..cabin_leak, passage: 3 }] {
+    expect system.set_fault(fault, 1.0) fails Refusal { reason: :no_such_part, .. }
+    expect system.severity(fault) fails Refusal { reason: :no_such_part, .. }
+  }
+
+  for fault in [Fault { ..cabin_leak, kind: :blockage }, Fault { ..taped_port, kind: :leak }] {
+    expect system.set_fault(fault, 1.0) fails Refusal { reason: :wrong_part, .. }
+  }
+
+  for severity in [-0.1, 1.1, F64.nan()] {
+    expect system.set_fault(cabin_leak, severity) fails Refusal { reason: :out_of_range, .. }
+  }
 }

@@ -1,13 +1,16 @@
 // One line as it is now. Lines share nothing, so each is stepped by itself.
 
 import ./climb_meter { ClimbMeter }
+import ./fault { Condition, FaultKind, can_have }
 import ./flight { Flight, Leg }
 import ./plumbing { LineLayout, Plumbing }
+import ./refusal { Refusal, check_index }
 
 const femtograms_per_kg = 1e18
 
 pub type Line {
   plumbing: Plumbing,
+  conditions: List<Condition>,  // One for each passage.
 
   // Each chamber's air, in femtograms. Flows are worked out in floats but moved as whole numbers,
   // so rounding can't make or lose any air.
@@ -19,13 +22,13 @@ pub type Line {
 // Makes a healthy line that has settled in this flight.
 pub fn Line.new(layout: LineLayout, flight: Flight) -> Line {
   plumbing = Plumbing.new(layout)
-  bores = plumbing.passages.map(passage => passage.bore())
-  pressures = plumbing.settled_pressures(bores, flight.surroundings())
+  conditions = List.filled(plumbing.passages.size, Condition {})
+  pressures = plumbing.settled_pressures(clear_bores(plumbing, conditions), flight.surroundings())
   air = List.filled_by(pressures.size, chamber => {
     femtograms(pressures[chamber] * plumbing.capacity(chamber, flight.line_temperature))
   })
 
-  Line { plumbing, air, temperature: flight.line_temperature }
+  Line { plumbing, conditions, air, temperature: flight.line_temperature }
 }
 
 pub fn Line.pressure(self, chamber: Int) -> F64 {
@@ -40,13 +43,28 @@ pub fn Line.climb_rate(self, sensor: Int) -> F64 {
   @climb_meters.get(sensor)?.rate else panic("each climb sensor has a meter on its line")
 }
 
+pub fn Line.check_fault(self, passage: Int, kind: FaultKind) {
+  check_index("passage", passage, @conditions.size)
+  if not can_have(@plumbing.passages[passage], kind) {
+    fail Refusal { reason: :wrong_part, message: "passage {passage} can have no {kind.name}" }
+  }
+}
+
+pub fn Line.severity(self, passage: Int, kind: FaultKind) -> F64 {
+  @conditions[passage].severity(kind)
+}
+
+pub fn Line.set_severity(edit self, passage: Int, kind: FaultKind, severity: F64) {
+  @conditions[passage].set_severity(kind, severity)
+}
+
 pub fn Line.fly(edit self, leg: Leg) {
   for tick in 0..leg.ticks { @tick(leg.flight_after(tick), leg.tick_seconds()) }
 }
 
 fn Line.tick(edit self, flight: Flight, seconds: F64) {
   @temperature = flight.line_temperature
-  bores = @plumbing.passages.map(passage => passage.bore())
+  bores = clear_bores(@plumbing, @conditions)
   @move_air(@plumbing.flows(bores, @pressures(), flight.surroundings(), seconds))
 
   pressures = @pressures()
@@ -61,6 +79,10 @@ fn Line.move_air(edit self, flows: [F64]) {
     @air[passage.start()] -= amount
     if passage.end() is :chamber(end) { @air[end] += amount }
   }
+}
+
+fn clear_bores(plumbing: Plumbing, conditions: [Condition]) -> List<F64> {
+  List.filled_by(conditions.size, at => conditions[at].clear_bore(plumbing.passages[at]))
 }
 
 fn femtograms(kg: F64) -> Int {

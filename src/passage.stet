@@ -12,7 +12,11 @@ pub data Tube { from: Int, to: Int, bore: F64, length: F64 }
 // A hole that's there by design, such as a pitot tube's mouth, its drain or a static port.
 pub data Opening { chamber: Int, faces: Air, bore: F64, length: F64 }
 
-pub type Passage = tube(Tube) | opening(Opening)
+// A place that can leak, such as a fitting. It's shut until it gets a leak fault, and is then a
+// hole in a thin wall, as wide as `bore` at its worst.
+pub data LeakSite { chamber: Int, faces: Air, bore: F64 }
+
+pub type Passage = tube(Tube) | opening(Opening) | leak_site(LeakSite)
 
 // A passage leads from a chamber to one of these.
 pub type End = chamber(Int) | air(Air)
@@ -21,6 +25,7 @@ pub fn Passage.start(self) -> Int {
   match self {
     :tube(tube) => tube.from
     :opening(opening) => opening.chamber
+    :leak_site(site) => site.chamber
   }
 }
 
@@ -28,6 +33,7 @@ pub fn Passage.end(self) -> End {
   match self {
     :tube(tube) => :chamber(tube.to)
     :opening(opening) => :air(opening.faces)
+    :leak_site(site) => :air(site.faces)
   }
 }
 
@@ -35,6 +41,7 @@ pub fn Passage.bore(self) -> F64 {
   match self {
     :tube(tube) => tube.bore
     :opening(opening) => opening.bore
+    :leak_site(site) => site.bore
   }
 }
 
@@ -42,6 +49,7 @@ pub fn Passage.length(self) -> F64 {
   match self {
     :tube(tube) => tube.length
     :opening(opening) => opening.length
+    :leak_site(_) => 0.0
   }
 }
 
@@ -72,8 +80,10 @@ const end_length_in_bores = 3.0 * pi / 16.0
 // in a long tube, where it causes lag. Inertia rules in a hole, whose flow goes by the square root
 // of the drop.
 pub fn conductance(bore: F64, length: F64, near: F64, far: F64, temperature: F64) -> F64 {
+  if bore == 0.0 { return 0.0 }
+
   density = (near + far) / (2.0 * gas_constant * temperature)
-  friction = 32.0 * viscosity(temperature) * (length + end_length_in_bores * bore) / (bore * bore)
+  friction = 32.0 * viscosity(temperature) * (length / bore + end_length_in_bores) / bore
   inertia = end_losses * density / 2.0
   drop = (near - far).abs()
   speed_per_pascal = 2.0 / (friction + (friction * friction + 4.0 * inertia * drop).sqrt())

@@ -16,6 +16,10 @@ test "a hole into a vacuum passes within a fifth of choked flow" {
   expect (100_000.0 * conductance(0.001, 0.0, 100_000.0, 0.0, 288.15) / choked).is_near(1.0, 0.2)
 }
 
+test "a passage that's shut, or all but shut, passes nothing" {
+  expect conductance(each(0.0, 5e-324, 1e-200), each(0.0, 1.0), 9e4, each(9e4, 8e4), 288.15) == 0.0
+}
+
 test "a passage has to fit its line" {
   expect tube(0, 1).check(2) succeeds
   expect tube(0, 2).check(2) fails Refusal { reason: :no_such_part, .. }

@@ -1,7 +1,7 @@
 // Flights and parts that several files of tests use.
 
 import ./flight { Flight }
-import ./passage { Opening, Passage, Tube }
+import ./passage { LeakSite, Opening, Passage, Tube }
 import ./plumbing { Chamber, LineLayout }
 
 // Mild, dry air, with the cabin at about 2,000 m.
@@ -29,6 +29,10 @@ pub fn pitot_mouth(chamber: Int) -> Passage {
 
 pub fn drain(chamber: Int) -> Passage {
   :opening(Opening { chamber, faces: :outside, bore: 0.0007, length: 0.001 })
+}
+
+pub fn cabin_fitting(chamber: Int) -> Passage {
+  :leak_site(LeakSite { chamber, faces: :cabin, bore: 0.001 })
 }
 
 // Each chamber holds 100 ml.

@@ -1,0 +1,41 @@
+// What can go wrong with a passage.
+
+import ./passage { Passage }
+
+// A fault has a severity from 0 to 1, and is active when that's above 0.
+pub type FaultKind =
+  // A kink or water in a tube, or tape or an insect on an opening. It closes that share of the
+  // bore.
+  | blockage
+  // It opens a leak site to that share of its bore.
+  | leak
+
+pub data Fault { kind: FaultKind, line: Int, passage: Int }
+
+pub table can_have(passage: Passage, kind: FaultKind) -> Bool {
+  :tube(_) or :opening(_) | :blockage => true
+  :leak_site(_)           | :leak     => true
+  _                       | _         => false
+}
+
+// The state of one passage.
+pub data Condition { blockage: F64 = 0.0, leak: F64 = 0.0 }
+
+pub fn Condition.severity(self, kind: FaultKind) -> F64 {
+  match kind {
+    :blockage => @blockage
+    :leak => @leak
+  }
+}
+
+pub fn Condition.set_severity(edit self, kind: FaultKind, severity: F64) {
+  match kind {
+    :blockage => @blockage = severity
+    :leak => @leak = severity
+  }
+}
+
+// Returns the diameter that air can get through.
+pub fn Condition.clear_bore(self, passage: Passage) -> F64 {
+  passage.bore() * if passage is :leak_site(_) { @leak } else { 1.0 - @blockage }
+}
