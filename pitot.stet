@@ -64,9 +64,19 @@ export fn System.set_fault(edit self, fault: Fault, severity: F64) fails Refusal
   @lines[fault.line].set_severity(fault.passage, fault.kind, severity)
 }
 
+// Returns how bad a fault is now, such as how far ice has closed an opening.
 export fn System.severity(self, fault: Fault) -> F64 fails Refusal {
   @check_fault(fault)
   @lines[fault.line].severity(fault.passage, fault.kind)
+}
+
+// Switches an opening's heater. Every heater starts on.
+export fn System.set_heater(edit self, line: Int, passage: Int, is_on: Bool) fails Refusal {
+  claim if fails { identical(self, old self) }
+
+  check_index("line", line, @lines.size)
+  @lines[line].check_heater(passage)
+  @lines[line].set_heater(passage, is_on)
 }
 
 export fn System.read(self, sensor: Int) -> Reading fails Refusal {

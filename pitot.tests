@@ -1,4 +1,6 @@
-import ./src/samples { cabin_fitting, cruise, drain, line_of, pitot_mouth, static_port, tube }
+import ./src/samples {
+  cabin_fitting, cruise, drain, freezing_cloud, line_of, pitot_mouth, static_port, tube,
+}
 import ./src/sensor { AirspeedSensor, ClimbSensor }
 
 // A light aircraft has one pitot line and one static line, each with its sensors in chamber 1.
@@ -15,6 +17,7 @@ const panel: [Sensor; 3] = [
   :climb_rate(ClimbSensor { tap: static_tap, lag: 2.0 }),
 ]
 
+const iced_mouth = Fault { kind: :ice, line: 0, passage: 0 }
 const blocked_mouth = Fault { kind: :blockage, line: 0, passage: 0 }
 const blocked_drain = Fault { kind: :blockage, line: 0, passage: 1 }
 const taped_port = Fault { kind: :blockage, line: 1, passage: 0 }
@@ -150,4 +153,38 @@ test "a fault has to suit its passage, and its severity is from 0 to 1" {
   for severity in [-0.1, 1.1, F64.nan()] {
     expect system.set_fault(cabin_leak, severity) fails Refusal { reason: :out_of_range, .. }
   }
+}
+
+test "an unheated mouth ices over in a cloud, and its heater clears it" {
+  cloud = freezing_cloud(3000.0)
+  var system = light_aircraft(cloud)
+  system.step(cloud, 5.0)
+  expect system.severity(iced_mouth) == 0.0
+
+  // The reading only sags once the mouth is nearly as narrow as the drain.
+  system.set_heater(0, 0, false)
+  system.step(cloud, 20.0)
+  expect -1.0 < system.error(speed) < -0.1
+  system.step(cloud, 20.0)
+  expect -70.0 < system.error(speed) < -20.0
+  system.step(cloud, 10.0)
+  expect system.severity(iced_mouth) == 1.0 and system.shows(speed) < 0.01
+
+  system.set_heater(0, 0, true)
+  system.step(cloud, 15.0)
+  expect system.severity(iced_mouth) == 0.0 and system.error(speed).abs() < 0.03
+}
+
+test "only an opening can have ice, and only a heated one has a switch" {
+  var system = light_aircraft(cruise(0.0))
+  for fault in [kinked_tube, cabin_leak] {
+    expect system.set_fault(Fault { ..fault, kind: :ice }, 1.0) fails Refusal {
+      reason: :wrong_part,
+      ..,
+    }
+  }
+
+  expect system.set_heater(0, each(1, 2), true) fails Refusal { reason: :wrong_part, .. }
+  expect system.set_heater(0, 3, true) fails Refusal { reason: :no_such_part, .. }
+  expect system.set_heater(2, 0, true) fails Refusal { reason: :no_such_part, .. }
 }

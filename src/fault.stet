@@ -4,6 +4,8 @@ import ./passage { Passage }
 
 // A fault has a severity from 0 to 1, and is active when that's above 0.
 pub type FaultKind =
+  // It closes that share of an opening's bore, and grows and melts by itself.
+  | ice
   // A kink or water in a tube, or tape or an insect on an opening. It closes that share of the
   // bore.
   | blockage
@@ -13,16 +15,23 @@ pub type FaultKind =
 pub data Fault { kind: FaultKind, line: Int, passage: Int }
 
 pub table can_have(passage: Passage, kind: FaultKind) -> Bool {
+  :opening(_)             | :ice      => true
   :tube(_) or :opening(_) | :blockage => true
   :leak_site(_)           | :leak     => true
   _                       | _         => false
 }
 
 // The state of one passage.
-pub data Condition { blockage: F64 = 0.0, leak: F64 = 0.0 }
+pub data Condition {
+  ice: F64 = 0.0,
+  blockage: F64 = 0.0,
+  leak: F64 = 0.0,
+  is_heater_on: Bool = true,
+}
 
 pub fn Condition.severity(self, kind: FaultKind) -> F64 {
   match kind {
+    :ice => @ice
     :blockage => @blockage
     :leak => @leak
   }
@@ -30,6 +39,7 @@ pub fn Condition.severity(self, kind: FaultKind) -> F64 {
 
 pub fn Condition.set_severity(edit self, kind: FaultKind, severity: F64) {
   match kind {
+    :ice => @ice = severity
     :blockage => @blockage = severity
     :leak => @leak = severity
   }
@@ -37,5 +47,5 @@ pub fn Condition.set_severity(edit self, kind: FaultKind, severity: F64) {
 
 // Returns the diameter that air can get through.
 pub fn Condition.clear_bore(self, passage: Passage) -> F64 {
-  passage.bore() * if passage is :leak_site(_) { @leak } else { 1.0 - @blockage }
+  passage.bore() * if passage is :leak_site(_) { @leak } else { (1.0 - @ice) * (1.0 - @blockage) }
 }

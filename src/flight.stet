@@ -6,11 +6,12 @@ import ./refusal { check_range }
 
 // The aircraft and the air around it at one moment.
 pub data Flight {
-  altitude: F64,          // Pressure altitude, from -2,000 to 32,000 m.
-  true_airspeed: F64,     // From 0 to 1,000 m/s.
-  air_temperature: F64,   // Of the still air outside, from 150 to 500 K.
-  line_temperature: F64,  // Of the air in the lines, from 150 to 500 K.
-  cabin_pressure: F64,    // From 500 to 200,000 Pa.
+  altitude: F64,            // Pressure altitude, from -2,000 to 32,000 m.
+  true_airspeed: F64,       // From 0 to 1,000 m/s.
+  air_temperature: F64,     // Of the still air outside, from 150 to 500 K.
+  line_temperature: F64,    // Of the air in the lines, from 150 to 500 K.
+  cabin_pressure: F64,      // From 500 to 200,000 Pa.
+  liquid_water: F64 = 0.0,  // In the cloud outside, from 0 to 0.02 kg/m³. Icing is often 0.0005.
 }
 
 pub fn Flight.check(self) {
@@ -19,6 +20,7 @@ pub fn Flight.check(self) {
   check_range("air_temperature", @air_temperature, 150.0, 500.0)
   check_range("line_temperature", @line_temperature, 150.0, 500.0)
   check_range("cabin_pressure", @cabin_pressure, 500.0, 200_000.0)
+  check_range("liquid_water", @liquid_water, 0.0, 0.02)
 }
 
 pub fn Flight.calibrated_airspeed(self) -> F64 {
@@ -79,6 +81,7 @@ pub fn Leg.flight_after(self, tick: Int) -> Flight {
     air_temperature: between(@from.air_temperature, @to.air_temperature, share),
     line_temperature: between(@from.line_temperature, @to.line_temperature, share),
     cabin_pressure: between(@from.cabin_pressure, @to.cabin_pressure, share),
+    liquid_water: between(@from.liquid_water, @to.liquid_water, share),
   }
 }
 

@@ -23,6 +23,7 @@ test "each number of a flight is checked" {
     Flight { ..cruise(0.0), air_temperature: bad },
     Flight { ..cruise(0.0), line_temperature: bad },
     Flight { ..cruise(0.0), cabin_pressure: bad },
+    Flight { ..cruise(0.0), liquid_water: bad },
   )
   expect flight.check() fails Refusal { reason: :out_of_range, .. }
 }

@@ -3,6 +3,7 @@
 import ./climb_meter { ClimbMeter }
 import ./fault { Condition, FaultKind, can_have }
 import ./flight { Flight, Leg }
+import ./ice
 import ./plumbing { LineLayout, Plumbing }
 import ./refusal { Refusal, check_index }
 
@@ -58,17 +59,37 @@ pub fn Line.set_severity(edit self, passage: Int, kind: FaultKind, severity: F64
   @conditions[passage].set_severity(kind, severity)
 }
 
+pub fn Line.check_heater(self, passage: Int) {
+  check_index("passage", passage, @conditions.size)
+  if not (@plumbing.passages[passage] is :opening(opening) and opening.heating > 0.0) {
+    fail Refusal { reason: :wrong_part, message: "passage {passage} has no heater" }
+  }
+}
+
+pub fn Line.set_heater(edit self, passage: Int, is_on: Bool) {
+  @conditions[passage].is_heater_on = is_on
+}
+
 pub fn Line.fly(edit self, leg: Leg) {
   for tick in 0..leg.ticks { @tick(leg.flight_after(tick), leg.tick_seconds()) }
 }
 
 fn Line.tick(edit self, flight: Flight, seconds: F64) {
   @temperature = flight.line_temperature
+  @advance_ice(flight, seconds)
+
   bores = clear_bores(@plumbing, @conditions)
   @move_air(@plumbing.flows(bores, @pressures(), flight.surroundings(), seconds))
 
   pressures = @pressures()
   for _, edit meter in @climb_meters { meter.follow(pressures[meter.chamber], seconds) }
+}
+
+fn Line.advance_ice(edit self, flight: Flight, seconds: F64) {
+  for at, edit condition in @conditions {
+    :opening(opening) = @plumbing.passages[at] else continue
+    condition.ice = ice.advance(condition.ice, opening, condition.is_heater_on, flight, seconds)
+  }
 }
 
 fn Line.pressures(self) -> List<F64> { List.filled_by(@air.size, chamber => @pressure(chamber)) }

@@ -10,7 +10,18 @@ import ./refusal { Refusal, check_index, check_range }
 pub data Tube { from: Int, to: Int, bore: F64, length: F64 }
 
 // A hole that's there by design, such as a pitot tube's mouth, its drain or a static port.
-pub data Opening { chamber: Int, faces: Air, bore: F64, length: F64 }
+pub data Opening {
+  chamber: Int,
+  faces: Air,
+  bore: F64,
+  length: F64,
+
+  // The share of a cloud's water that strikes it, from 0 (it never ices) to 1.
+  exposure: F64 = 0.0,
+
+  // How much its heater warms it, from 0 (it has none) to 1,000 K.
+  heating: F64 = 0.0,
+}
 
 // A place that can leak, such as a fitting. It's shut until it gets a leak fault, and is then a
 // hole in a thin wall, as wide as `bore` at its worst.
@@ -58,11 +69,18 @@ pub fn Passage.check(self, chamber_count: Int) {
   check_range("bore", @bore(), 1e-6, 0.025)
   check_range("length", @length(), 0.0, 1000.0)
 
-  if self is :tube(tube) {
-    check_index("chamber", tube.to, chamber_count)
-    if tube.from == tube.to {
-      fail Refusal { reason: :wrong_part, message: "a tube can't join a chamber to itself" }
+  match self {
+    :tube(tube) => {
+      check_index("chamber", tube.to, chamber_count)
+      if tube.from == tube.to {
+        fail Refusal { reason: :wrong_part, message: "a tube can't join a chamber to itself" }
+      }
     }
+    :opening(opening) => {
+      check_range("exposure", opening.exposure, 0.0, 1.0)
+      check_range("heating", opening.heating, 0.0, 1000.0)
+    }
+    :leak_site(_) => {}
   }
 }
 

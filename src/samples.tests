@@ -15,6 +15,10 @@ pub fn cruise(altitude: F64, true_airspeed: F64 = 100.0) -> Flight {
   }
 }
 
+pub fn freezing_cloud(altitude: F64) -> Flight {
+  Flight { ..cruise(altitude), air_temperature: 258.15, liquid_water: 0.0005 }
+}
+
 pub fn tube(from: Int, to: Int, bore: F64 = 0.004, length: F64 = 2.0) -> Passage {
   :tube(Tube { from, to, bore, length })
 }
@@ -24,7 +28,14 @@ pub fn static_port(chamber: Int) -> Passage {
 }
 
 pub fn pitot_mouth(chamber: Int) -> Passage {
-  :opening(Opening { chamber, faces: :oncoming, bore: 0.005, length: 0.02 })
+  :opening(Opening {
+    chamber,
+    faces: :oncoming,
+    bore: 0.005,
+    length: 0.02,
+    exposure: 1.0,
+    heating: 50.0,
+  })
 }
 
 pub fn drain(chamber: Int) -> Passage {
