@@ -45,6 +45,14 @@ pub fn Condition.set_severity(edit self, kind: FaultKind, severity: F64) {
   }
 }
 
+pub fn Condition.is_open(self, passage: Passage) -> Bool {
+  match passage {
+    :tube(_) => @blockage < 1.0
+    :opening(_) => @blockage < 1.0 and @ice < 1.0
+    :leak_site(_) => @leak > 0.0
+  }
+}
+
 // Returns the diameter that air can get through.
 pub fn Condition.clear_bore(self, passage: Passage) -> F64 {
   passage.bore() * if passage is :leak_site(_) { @leak } else { (1.0 - @ice) * (1.0 - @blockage) }

@@ -18,17 +18,25 @@ pub fn advance(
   flight: Flight,
   seconds: F64,
 ) -> F64 {
-  thickening = growth_rate(opening, is_heater_on, flight) * seconds
+  claim if share >= 1.0 and not is_thawing(opening, is_heater_on, flight) { result >= 1.0 }
 
-  // Ice stops growing when the bore is shut, and stops melting when it's gone.
-  (share + thickening / (opening.bore / 2.0)).clamp(0.0, 1.0)
+  radius = opening.bore / 2.0
+  if is_thawing(opening, is_heater_on, flight) {
+    melted = melting_rate * (temperature(opening, is_heater_on, flight) - freezing_point) * seconds
+    return max(share - melted / radius, 0.0)
+  }
+
+  if share >= 1.0 { return share }
+  grown = opening.exposure * flight.liquid_water * flight.true_airspeed * seconds / ice_density
+  min(share + grown / radius, 1.0)
 }
 
-// Returns how fast the ice thickens, in m/s. It's negative when the ice melts.
-fn growth_rate(opening: Opening, is_heater_on: Bool, flight: Flight) -> F64 {
+pub fn is_thawing(opening: Opening, is_heater_on: Bool, flight: Flight) -> Bool {
+  temperature(opening, is_heater_on, flight) > freezing_point
+}
+
+fn temperature(opening: Opening, is_heater_on: Bool, flight: Flight) -> F64 {
   ram_warming = flight.true_airspeed * flight.true_airspeed / (2.0 * air_heat_capacity)
   heater_warming = if is_heater_on { opening.heating } else { 0.0 }
-  above_freezing = flight.air_temperature + ram_warming + heater_warming - freezing_point
-  if above_freezing >= 0.0 { return -melting_rate * above_freezing }
-  opening.exposure * flight.liquid_water * flight.true_airspeed / ice_density
+  flight.air_temperature + ram_warming + heater_warming
 }

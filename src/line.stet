@@ -4,8 +4,10 @@ import ./climb_meter { ClimbMeter }
 import ./fault { Condition, FaultKind, can_have }
 import ./flight { Flight, Leg }
 import ./ice
+import ./passage { Passage }
 import ./plumbing { LineLayout, Plumbing }
 import ./refusal { Refusal, check_index }
+import ./sealing { air_in, leads_out, stays_shut }
 
 const femtograms_per_kg = 1e18
 
@@ -18,7 +20,7 @@ pub type Line {
   pub readonly air: List<Int>,
   temperature: F64,
   climb_meters: Map<Int, ClimbMeter> = Map(),  // The key is the sensor's number.
-}
+} where conditions.size == plumbing.passages.size
 
 // Makes a healthy line that has settled in this flight.
 pub fn Line.new(layout: LineLayout, flight: Flight) -> Line {
@@ -71,7 +73,27 @@ pub fn Line.set_heater(edit self, passage: Int, is_on: Bool) {
 }
 
 pub fn Line.fly(edit self, leg: Leg) {
-  for tick in 0..leg.ticks { @tick(leg.flight_after(tick), leg.tick_seconds()) }
+  // **Trapped air.** Any set of chambers whose ways out all stay shut keeps exactly the air it had.
+  claim every part: List<Int> {
+    if (old self).stays_sealed(part, leg) { air_in(part, @air) == air_in(part, old @air) }
+  }
+
+  for tick in 0..leg.ticks {
+    invariant identical(@plumbing, old @plumbing)
+    invariant every part: List<Int> {
+      if (old self).stays_sealed(part, leg) {
+        @stays_sealed(part, leg) and air_in(part, @air) == air_in(part, old @air)
+      }
+    }
+
+    @tick(leg.flight_after(tick), leg.tick_seconds())
+  }
+}
+
+pub spec fn Line.stays_sealed(self, part: [Int], leg: Leg) -> Bool {
+  every at, passage in @plumbing.passages {
+    if leads_out(passage, part) { stays_shut(passage, @conditions[at], leg) }
+  }
 }
 
 fn Line.tick(edit self, flight: Flight, seconds: F64) {
@@ -95,11 +117,40 @@ fn Line.advance_ice(edit self, flight: Flight, seconds: F64) {
 fn Line.pressures(self) -> List<F64> { List.filled_by(@air.size, chamber => @pressure(chamber)) }
 
 fn Line.move_air(edit self, flows: [F64]) {
-  for at, passage in @plumbing.passages {
-    amount = femtograms(flows[at])
-    @air[passage.start()] -= amount
-    if passage.end() is :chamber(end) { @air[end] += amount }
+  claim every part: List<Int> {
+    if (old self).is_sealed(part) { air_in(part, @air) == air_in(part, old @air) }
   }
+
+  for at, passage in @plumbing.passages {
+    invariant every part: List<Int> {
+      if (old self).is_sealed(part) { air_in(part, @air) == air_in(part, old @air) }
+    }
+
+    if @conditions[at].is_open(passage) { transfer(edit @air, passage, femtograms(flows[at])) }
+  }
+}
+
+spec fn Line.is_sealed(self, part: [Int]) -> Bool {
+  every at, passage in @plumbing.passages {
+    if leads_out(passage, part) { not @conditions[at].is_open(passage) }
+  }
+}
+
+fn transfer(edit air: [Int], passage: Passage, amount: Int) {
+  claim every part: List<Int> {
+    leads_out(passage, part) or air_in(part, air) == air_in(part, old air)
+  }
+
+  add_air(edit air, passage.start(), -amount)
+  if passage.end() is :chamber(end) { add_air(edit air, end, amount) }
+}
+
+fn add_air(edit air: [Int], chamber: Int, amount: Int) {
+  claim every part: List<Int> {
+    air_in(part, air) == air_in(part, old air) + if part.has(chamber) { amount } else { 0 }
+  }
+
+  air[chamber] += amount
 }
 
 fn clear_bores(plumbing: Plumbing, conditions: [Condition]) -> List<F64> {

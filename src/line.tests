@@ -1,5 +1,5 @@
 import ./refusal { Refusal }
-import ./samples { cruise, drain, line_of, pitot_mouth, static_port, tube }
+import ./samples { cruise, drain, freezing_cloud, line_of, pitot_mouth, static_port, tube }
 
 test "a pitot line starts settled, and its drain costs it very little" {
   flight = cruise(3000.0)
@@ -49,4 +49,17 @@ test "a chamber needs a volume, which may come from its tubes alone" {
 
   layout.chambers[2].volume = each(0.0, -1e-4, 1.0, F64.nan())
   expect Line.new(layout, cruise(0.0)) fails Refusal { reason: :out_of_range, .. }
+}
+
+test "a sealed line evens out inside, and keeps all of its air" {
+  layout = line_of(3, [pitot_mouth(0), tube(0, 1, 0.001), tube(1, 2, 0.001), drain(2)])
+  var line = Line.new(layout, freezing_cloud(0.0))
+  expect line.pressure(0) > line.pressure(2) + 5000.0
+
+  line.set_heater(0, false)
+  line.set_severity(0, :ice, 1.0)
+  line.set_severity(3, :blockage, 1.0)
+  trapped = line.air.sum()
+  line.fly(Leg.new(freezing_cloud(0.0), freezing_cloud(9000.0), 40.0))
+  expect line.air.sum() == trapped and line.pressure(0).is_near(line.pressure(2), 0.001)
 }

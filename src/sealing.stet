@@ -1,0 +1,34 @@
+// The terms of the claim that sealed lines keep their air. A "part" is any list of a line's
+// chambers.
+
+import ./fault { Condition }
+import ./flight { Leg }
+import ./ice
+import ./passage { Passage }
+
+pub spec fn air_in(part: [Int], air: [Int]) -> Int {
+  range_list(0, air.size).sum(chamber => if part.has(chamber) { air[chamber] } else { 0 })
+}
+
+pub spec fn leads_out(passage: Passage, part: [Int]) -> Bool {
+  match passage {
+    :tube(tube) => part.has(tube.from) != part.has(tube.to)
+    :opening(opening) => part.has(opening.chamber)
+    :leak_site(site) => part.has(site.chamber)
+  }
+}
+
+// Says whether a passage that begins a leg in this condition is shut for all of it.
+pub spec fn stays_shut(passage: Passage, condition: Condition, leg: Leg) -> Bool {
+  match passage {
+    :tube(_) => condition.blockage >= 1.0
+    :leak_site(_) => condition.leak <= 0.0
+    :opening(opening) => {
+      stays_frozen = every tick in 0..leg.ticks {
+        not ice.is_thawing(opening, condition.is_heater_on, leg.flight_after(tick))
+      }
+
+      condition.blockage >= 1.0 or (condition.ice >= 1.0 and stays_frozen)
+    }
+  }
+}
