@@ -22,6 +22,7 @@ pub type System {
 pub data Reading {
   indicated: F64,
   true_value: F64,  // What a perfect instrument would show. A climb rate is that of the last step.
+  faults: List<Fault>,  // The active faults that can reach this sensor.
 }
 
 // Makes a healthy system that has settled in level flight. It keeps its own copy of the layout.
@@ -79,9 +80,23 @@ export fn System.set_heater(edit self, line: Int, passage: Int, is_on: Bool) fai
   @lines[line].set_heater(passage, is_on)
 }
 
+// Reads a sensor. The caller frees the reading.
 export fn System.read(self, sensor: Int) -> Reading fails Refusal {
+  claim succeeds == (0 <= sensor < @sensors.size)
+
+  // **Exact lists.** A reading lists every active fault that can reach it, once, and no other.
+  claim if succeeds {
+    every fault: Fault {
+      result.faults.count_of(fault) == if @reaches(fault, @sensors[sensor]) { 1 } else { 0 }
+    }
+  }
+
   check_index("sensor", sensor, @sensors.size)
-  Reading { indicated: @indicated(sensor), true_value: @true_value(@sensors[sensor]) }
+  Reading {
+    indicated: @indicated(sensor),
+    true_value: @true_value(@sensors[sensor]),
+    faults: @faults_reaching(@sensors[sensor]).keys(),
+  }
 }
 
 // Returns the pressure in a chamber, in Pa.
@@ -112,4 +127,27 @@ fn System.true_value(self, sensor: Sensor) -> F64 {
     :altitude(_) => @flight.altitude
     :climb_rate(_) => @true_climb_rate
   }
+}
+
+spec fn System.reaches(self, fault: Fault, sensor: Sensor) -> Bool {
+  match sensor {
+    :airspeed(taps) => @reaches_tap(fault, taps.pitot_tap) or @reaches_tap(fault, taps.static_tap)
+    :altitude(tap) => @reaches_tap(fault, tap)
+    :climb_rate(climb) => @reaches_tap(fault, climb.tap)
+  }
+}
+
+spec fn System.reaches_tap(self, fault: Fault, tap: Tap) -> Bool {
+  fault.line == tap.line and @lines[tap.line].reaches(fault, tap.chamber)
+}
+
+fn System.faults_reaching(self, sensor: Sensor) -> Set<Fault> {
+  claim every fault: Fault { result.has(fault) == @reaches(fault, sensor) }
+
+  var faults = Set<Fault>()
+  for tap in sensor.taps() {
+    @lines[tap.line].list_faults(tap.line, tap.chamber, edit faults)
+  }
+
+  faults
 }

@@ -188,3 +188,52 @@ test "only an opening can have ice, and only a heated one has a switch" {
   expect system.set_heater(0, 3, true) fails Refusal { reason: :no_such_part, .. }
   expect system.set_heater(2, 0, true) fails Refusal { reason: :no_such_part, .. }
 }
+
+test "a reading lists the faults of its own lines, until they're cleared" {
+  var system = light_aircraft(cruise(0.0))
+  expect system.read(speed).faults == []
+
+  system.set_fault(cabin_leak, 1e-9)
+  system.set_fault(iced_mouth, 0.1)
+  expect system.read(speed).faults == [iced_mouth, cabin_leak]
+  expect system.read(altimeter).faults == [cabin_leak] and system.read(climb).faults == [cabin_leak]
+
+  system.set_fault(cabin_leak, 0.0)
+  system.step(cruise(0.0), 2.0)
+  expect system.read(speed).faults == []
+}
+
+// One static port feeds three altimeters, each by its own tube. The last one's fitting can leak.
+fn three_altimeters() -> System {
+  line = line_of(4, [static_port(0), tube(0, 1), tube(0, 2), tube(0, 3), cabin_fitting(3)])
+  System.new(
+    [line],
+    [1, 2, 3].map(chamber => Sensor.altitude(Tap { line: 0, chamber })),
+    cruise(0.0),
+  )
+}
+
+const shared_ice = Fault { kind: :ice, line: 0, passage: 0 }
+const last_branch_blocked = Fault { kind: :blockage, line: 0, passage: 3 }
+const last_branch_leak = Fault { kind: :leak, line: 0, passage: 4 }
+
+test "sensors that agree on a wrong value all list the fault" {
+  var system = three_altimeters()
+  tape = Fault { ..shared_ice, kind: :blockage }
+  system.set_fault(tape, 1.0)
+  system.step(cruise(50.0), 5.0)
+  for sensor in 0..3 {
+    expect system.error(sensor).is_near(-50.0, 1e-5) and system.read(sensor).faults == [tape]
+  }
+}
+
+test "a tube hides the faults beyond it only when it's blocked completely" {
+  var system = three_altimeters()
+  faults = [shared_ice, last_branch_blocked, last_branch_leak]
+  for fault in faults { system.set_fault(fault, 0.999) }
+  for sensor in 0..3 { expect system.read(sensor).faults == faults }
+
+  system.set_fault(last_branch_blocked, 1.0)
+  expect system.read(0).faults == [shared_ice, last_branch_blocked]
+  expect system.read(2).faults == [last_branch_blocked, last_branch_leak]
+}

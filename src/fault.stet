@@ -45,6 +45,19 @@ pub fn Condition.set_severity(edit self, kind: FaultKind, severity: F64) {
   }
 }
 
+// Adds this passage's active faults.
+pub fn Condition.list_faults(self, line: Int, passage: Int, edit faults: Set<Fault>) {
+  claim every fault: Fault {
+    faults.has(fault)
+      == ((old faults).has(fault)
+        or (fault.line == line and fault.passage == passage and @severity(fault.kind) > 0.0))
+  }
+
+  for kind in FaultKind.all {
+    if @severity(kind) > 0.0 { faults.add(Fault { kind, line, passage }) }
+  }
+}
+
 pub fn Condition.is_open(self, passage: Passage) -> Bool {
   match passage {
     :tube(_) => @blockage < 1.0

@@ -1,11 +1,12 @@
 // One line as it is now. Lines share nothing, so each is stepped by itself.
 
 import ./climb_meter { ClimbMeter }
-import ./fault { Condition, FaultKind, can_have }
+import ./fault { Condition, Fault, FaultKind, can_have }
 import ./flight { Flight, Leg }
 import ./ice
 import ./passage { Passage }
 import ./plumbing { LineLayout, Plumbing }
+import ./reach { connected_chambers, is_connected }
 import ./refusal { Refusal, check_index }
 import ./sealing { air_in, leads_out, stays_shut }
 
@@ -59,6 +60,36 @@ pub fn Line.severity(self, passage: Int, kind: FaultKind) -> F64 {
 
 pub fn Line.set_severity(edit self, passage: Int, kind: FaultKind, severity: F64) {
   @conditions[passage].set_severity(kind, severity)
+}
+
+// Says whether a fault of this line is active, with an end of its passage connected to the chamber.
+pub spec fn Line.reaches(self, fault: Fault, chamber: Int) -> Bool {
+  passage = @plumbing.passages.get(fault.passage) else return false
+  @conditions[fault.passage].severity(fault.kind) > 0.0
+    and (is_connected(@plumbing.passages, @conditions, chamber, passage.start())
+      or (passage is :tube(tube)
+        and is_connected(@plumbing.passages, @conditions, chamber, tube.to)))
+}
+
+// Adds the faults that reach a chamber, unless they're listed already. `number` is this line's.
+pub fn Line.list_faults(self, number: Int, chamber: Int, edit faults: Set<Fault>) {
+  claim every fault: Fault {
+    faults.has(fault)
+      == ((old faults).has(fault) or (fault.line == number and @reaches(fault, chamber)))
+  }
+
+  reached = connected_chambers(@plumbing.passages, @conditions, @air.size, chamber)
+  for at, passage in @plumbing.passages {
+    invariant every fault: Fault {
+      faults.has(fault)
+        == ((old faults).has(fault)
+          or (fault.line == number and fault.passage < at and @reaches(fault, chamber)))
+    }
+
+    if reached[passage.start()] or (passage is :tube(tube) and reached[tube.to]) {
+      @conditions[at].list_faults(number, at, edit faults)
+    }
+  }
 }
 
 pub fn Line.check_heater(self, passage: Int) {

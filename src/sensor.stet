@@ -20,16 +20,15 @@ pub fn Tap.check(self, lines: [Line]) {
   check_index("chamber", @chamber, lines[@line].air.size)
 }
 
-pub fn Sensor.check(self, lines: [Line]) {
+pub fn Sensor.taps(self) -> List<Tap> {
   match self {
-    :airspeed(sensor) => {
-      sensor.pitot_tap.check(lines)
-      sensor.static_tap.check(lines)
-    }
-    :altitude(tap) => tap.check(lines)
-    :climb_rate(sensor) => {
-      sensor.tap.check(lines)
-      check_range("lag", sensor.lag, 1e-6, 3600.0)
-    }
+    :airspeed(sensor) => [sensor.pitot_tap, sensor.static_tap]
+    :altitude(tap) => [tap]
+    :climb_rate(sensor) => [sensor.tap]
   }
+}
+
+pub fn Sensor.check(self, lines: [Line]) {
+  for tap in @taps() { tap.check(lines) }
+  if self is :climb_rate(sensor) { check_range("lag", sensor.lag, 1e-6, 3600.0) }
 }

@@ -1,0 +1,68 @@
+// Finds which of a line's chambers air can get between.
+
+import ./fault { Condition }
+import ./passage { Passage }
+
+// Two chambers are connected if there's no way to put them on different sides of a wall that no
+// open tube goes through. That's the same as having a path of open tubes between them.
+pub spec fn is_connected(passages: [Passage], conditions: [Condition], a: Int, b: Int) -> Bool {
+  every sides: List<Bool> {
+    if is_wall(passages, conditions, sides) { sides.get(a) == sides.get(b) }
+  }
+}
+
+spec fn is_wall(passages: [Passage], conditions: [Condition], sides: [Bool]) -> Bool {
+  every at, passage in passages { keeps_to_one_side(passage, conditions[at], sides) }
+}
+
+spec fn keeps_to_one_side(passage: Passage, condition: Condition, sides: [Bool]) -> Bool {
+  :tube(tube) = passage else return true
+  not condition.blockage < 1.0 or sides.get(tube.from) == sides.get(tube.to)
+}
+
+// Says for each chamber whether air can get to it from `start`.
+pub fn connected_chambers(
+  passages: [Passage],
+  conditions: [Condition],
+  chamber_count: Int,
+  start: Int,
+) -> List<Bool> {
+  require conditions.size == passages.size
+
+  claim result.size == chamber_count
+  claim every chamber, is_reached in result {
+    is_reached == is_connected(passages, conditions, start, chamber)
+  }
+
+  var reached = List.filled(chamber_count, false)
+  reached[start] = true
+  loop {
+    invariant reached.size == chamber_count and reached[start]
+    invariant every chamber, is_reached in reached {
+      if is_reached { is_connected(passages, conditions, start, chamber) }
+    }
+
+    var has_spread = false
+    for at, passage in passages {
+      invariant reached.size == chamber_count and reached[start]
+      invariant every chamber, is_reached in reached {
+        if is_reached { is_connected(passages, conditions, start, chamber) }
+      }
+
+      invariant has_spread
+        or every done in 0..at { keeps_to_one_side(passages[done], conditions[done], reached) }
+
+      :tube(tube) = passage else continue
+      if reached[tube.from] != reached[tube.to] and conditions[at].is_open(passage) {
+        reached[tube.from] = true
+        reached[tube.to] = true
+        has_spread = true
+      }
+    }
+
+    if not has_spread {
+      prove is_wall(passages, conditions, reached)
+      return reached
+    }
+  }
+}
