@@ -1,6 +1,8 @@
 // Simulates the air lines and pressure sensors behind airspeed, altitude and climb rate. Units are
 // SI, and parts are named by their positions in the caller's lists, from 0.
 
+part isolation
+
 import ./src/airspeed
 import ./src/atmosphere
 import ./src/fault { Fault }
@@ -49,6 +51,13 @@ export fn System.new(layouts: [LineLayout], sensors: [Sensor], flight: Flight) -
 // Flies at a steady rate from the last flight to this one, in 0.000001 to 86,400 seconds.
 export fn System.step(edit self, flight: Flight, seconds: F64) fails Refusal {
   claim if fails { identical(self, old self) }
+
+  // What becomes of a line depends only on that line and the flight path.
+  claim if succeeds {
+    @lines.size == old @lines.size and every at, line in old @lines {
+      identical(@lines[at], line.flown(Leg.new(old @flight, flight, seconds)))
+    }
+  }
 
   leg = Leg.new(@flight, flight, seconds)
   for edit line in @lines { line.fly(leg) }

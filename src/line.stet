@@ -121,6 +121,13 @@ pub fn Line.fly(edit self, leg: Leg) {
   }
 }
 
+// This is `fly` for claims, which can't call a method that edits.
+pub fn Line.flown(self, leg: Leg) -> Line {
+  var line = copy self
+  line.fly(leg)
+  line
+}
+
 pub spec fn Line.stays_sealed(self, part: [Int], leg: Leg) -> Bool {
   every at, passage in @plumbing.passages {
     if leads_out(passage, part) { stays_shut(passage, @conditions[at], leg) }
