@@ -10,7 +10,7 @@ import ./reach { connected_chambers, is_connected }
 import ./refusal { Refusal, check_index }
 import ./sealing { air_in, leads_out, stays_shut }
 
-const femtograms_per_kg = 1e18
+const femtograms_per_kg = 1_000_000_000_000_000_000
 
 pub type Line {
   plumbing: Plumbing,
@@ -18,7 +18,7 @@ pub type Line {
 
   // Each chamber's air, in femtograms. Flows are worked out in floats but moved as whole numbers,
   // so rounding can't make or lose any air.
-  pub readonly air: List<Int>,
+  pub readonly air: List<i128>,
   temperature: F64,
   climb_meters: Map<Int, ClimbMeter> = Map(),  // The key is the sensor's number.
 } where conditions.size == plumbing.passages.size
@@ -36,7 +36,7 @@ pub fn Line.new(layout: LineLayout, flight: Flight) -> Line {
 }
 
 pub fn Line.pressure(self, chamber: Int) -> F64 {
-  F64(@air[chamber]) / femtograms_per_kg / @plumbing.capacity(chamber, @temperature)
+  F64(@air[chamber]) / F64(femtograms_per_kg) / @plumbing.capacity(chamber, @temperature)
 }
 
 pub fn Line.add_climb_meter(edit self, sensor: Int, chamber: Int, lag_seconds: F64) {
@@ -174,7 +174,7 @@ spec fn Line.is_sealed(self, part: [Int]) -> Bool {
   }
 }
 
-fn transfer(edit air: [Int], passage: Passage, amount: Int) {
+fn transfer(edit air: [i128], passage: Passage, amount: i128) {
   claim every part: List<Int> {
     leads_out(passage, part) or air_in(part, air) == air_in(part, old air)
   }
@@ -183,7 +183,7 @@ fn transfer(edit air: [Int], passage: Passage, amount: Int) {
   if passage.end() is :chamber(end) { add_air(edit air, end, amount) }
 }
 
-fn add_air(edit air: [Int], chamber: Int, amount: Int) {
+fn add_air(edit air: [i128], chamber: Int, amount: i128) {
   claim every part: List<Int> {
     air_in(part, air) == air_in(part, old air) + if part.has(chamber) { amount } else { 0 }
   }
@@ -195,6 +195,12 @@ fn clear_bores(plumbing: Plumbing, conditions: [Condition]) -> List<F64> {
   List.filled_by(conditions.size, at => conditions[at].clear_bore(plumbing.passages[at]))
 }
 
-fn femtograms(kg: F64) -> Int {
-  (kg * femtograms_per_kg).round().to_int() else panic("the ranges keep a mass of air under 9 kg")
+// An Int holds only 9 kg of femtograms, so the whole kilograms are converted separately.
+fn femtograms(kg: F64) -> i128 {
+  whole = kg.trunc()
+  i128(nearest(whole)) * femtograms_per_kg + nearest((kg - whole) * F64(femtograms_per_kg))
+}
+
+fn nearest(x: F64) -> Int {
+  x.round().to_int() else panic("checked inputs give finite flows")
 }

@@ -47,7 +47,7 @@ test "a chamber needs a volume, which may come from its tubes alone" {
   layout.chambers[1].volume = 0.0
   expect Line.new(layout, cruise(0.0)).pressure(1).is_near(101_325.0, 1e-4)
 
-  layout.chambers[2].volume = each(0.0, -1e-4, 1.0, F64.nan())
+  layout.chambers[2].volume = each(0.0, -1e-4, 1.1, F64.nan())
   expect Line.new(layout, cruise(0.0)) fails Refusal { reason: :out_of_range, .. }
 }
 

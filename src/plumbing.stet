@@ -6,18 +6,19 @@ import ./network { Network, Node }
 import ./passage { Passage, conductance }
 import ./refusal { check_range }
 
-// A space that has one pressure, such as a probe's body, a tee or a sensor's cavity. With its
-// halves of the tubes that join it, it has to hold from 1e-7 to 0.05 m³ (0.1 ml to 50 liters).
+// A space that has one pressure, such as a probe's body, a tee or a sensor's cavity. Its volume is
+// from 0 to 1 m³. With its halves of the tubes that join it, it has to hold at least 1e-7 (0.1 ml).
 pub data Chamber { volume: F64 }
 
 // A pitot line or a static line. Its tubes may branch and form rings. Chambers and passages are
 // named by their positions in these lists, from 0.
 pub data LineLayout { chambers: List<Chamber>, passages: List<Passage> }
 
-// A line counts its air in whole femtograms. In a smaller chamber than this the count would be
-// coarse, and in a larger one it could overflow.
+// In a smaller chamber, rounding in the flows through it would show in its pressure.
 const min_volume = 1e-7
-const max_volume = 0.05
+
+// A larger one was almost surely given in liters or milliliters.
+const max_volume = 1.0
 
 pub type Plumbing {
   pub readonly passages: List<Passage>,
@@ -37,7 +38,7 @@ pub fn Plumbing.new(layout: LineLayout) -> Plumbing {
 
   for at, chamber in layout.chambers {
     check_range("chamber {at}: volume", chamber.volume, 0.0, max_volume)
-    check_range("chamber {at}: volume with tubes", volumes[at], min_volume, max_volume)
+    check_range("chamber {at}: volume with tubes", volumes[at], min_volume, F64.infinity())
   }
 
   Plumbing { passages: layout.passages, volumes, network: Network.new(volumes.size, edges) }

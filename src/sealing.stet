@@ -6,7 +6,7 @@ import ./flight { Leg }
 import ./ice
 import ./passage { Passage }
 
-pub spec fn air_in(part: [Int], air: [Int]) -> Int {
+pub spec fn air_in(part: [Int], air: [i128]) -> Int {
   range_list(0, air.size).sum(chamber => if part.has(chamber) { air[chamber] } else { 0 })
 }
 

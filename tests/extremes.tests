@@ -1,0 +1,132 @@
+// Flies random layouts whose sizes, faults and flights come from the ends of their ranges.
+
+import random
+import /pitot { System }
+import /src/fault { Fault, FaultKind, can_have }
+import /src/flight { Air, Flight }
+import /src/passage { LeakSite, Opening, Passage }
+import /src/plumbing { Chamber, LineLayout }
+import /src/samples { cruise, line_of, tube }
+import /src/sensor { AirspeedSensor, ClimbSensor, Sensor, Tap }
+
+const chamber_count = 4
+
+fn pick<T: Copy>(edit rng: random.Rng, choices: [T]) -> T { choices[rng.below(choices.size)] }
+
+fn any_flight(edit rng: random.Rng) -> Flight {
+  Flight {
+    altitude: pick(edit rng, [-2000.0, 5000.0, 32_000.0]),
+    true_airspeed: pick(edit rng, [0.0, 100.0, 1000.0]),
+    air_temperature: pick(edit rng, [150.0, 260.0, 500.0]),
+    line_temperature: pick(edit rng, [150.0, 290.0, 500.0]),
+    cabin_pressure: pick(edit rng, [500.0, 80_000.0, 200_000.0]),
+    liquid_water: pick(edit rng, [0.0, 0.02]),
+  }
+}
+
+// Returns a passage among the `chamber_count` chambers that begin at `first`.
+fn any_passage(edit rng: random.Rng, first: Int = 0) -> Passage {
+  offset = rng.below(chamber_count)
+  chamber = first + offset
+  other = first + (offset + 1 + rng.below(chamber_count - 1)) % chamber_count
+  faces = pick(edit rng, Air.all)
+  bore = pick(edit rng, [1e-6, 0.001, 0.025])
+  length = pick(edit rng, [0.0, 1.0, 1000.0])
+  heating = pick(edit rng, [0.0, 1000.0])
+  match rng.below(4) {
+    0 => :opening(Opening { chamber, faces, bore, length, exposure: 1.0, heating })
+    1 => :leak_site(LeakSite { chamber, faces, bore })
+    else => tube(chamber, other, bore, length)
+  }
+}
+
+fn any_layout(edit rng: random.Rng, first: Int = 0) -> LineLayout {
+  LineLayout {
+    chambers: List.filled_by(chamber_count, _ => Chamber {
+      volume: pick(edit rng, [1e-7, 1e-4, 1.0]),
+    }),
+    passages: List.filled_by(8, _ => any_passage(edit rng, first)),
+  }
+}
+
+fn set_any_fault(edit rng: random.Rng, edit system: System, passages: [Passage]) {
+  passage = rng.below(passages.size)
+  kind = pick(edit rng, FaultKind.all.filter(each_kind => can_have(passages[passage], each_kind)))
+  severity = pick(edit rng, [0.0, 1e-300, 0.5, 1.0 - F64.epsilon(), 1.0])
+  system.set_fault(Fault { kind, line: 0, passage }, severity)
+}
+
+fn sensors_at(chamber: Int) -> List<Sensor> {
+  tap = Tap { line: 0, chamber }
+  [
+    :airspeed(AirspeedSensor { pitot_tap: Tap { ..tap, chamber: chamber + 1 }, static_tap: tap }),
+    :altitude(tap),
+    :climb_rate(ClimbSensor { tap, lag: 1e-6 }),
+  ]
+}
+
+test "every reading is finite, and every pressure is one that the air could give" (seed: u32) {
+  var rng = random.new(seed)
+  layout = any_layout(edit rng)
+  var system = System.new([layout], sensors_at(0), any_flight(edit rng))
+  for _ in 0..40 {
+    set_any_fault(edit rng, edit system, layout.passages)
+    system.step(any_flight(edit rng), pick(edit rng, [1e-6, 0.005, 0.02]))
+    for sensor in 0..3 {
+      reading = system.read(sensor)
+      expect reading.indicated.is_finite() and reading.true_value.is_finite()
+    }
+
+    // The lowest is the thinnest cabin's air after cooling, and the highest is Mach 4's after
+    // heating.
+    for chamber in 0..chamber_count {
+      expect 149.0 < system.pressure(Tap { line: 0, chamber }) < 9.4e6
+    }
+  }
+}
+
+test "no fault gets past a blocked tube" (seed: u32) {
+  var rng = random.new(seed)
+  (near, far) = (any_layout(edit rng), any_layout(edit rng, chamber_count))
+  passages = near.passages + far.passages + [tube(0, chamber_count)]
+  layout = LineLayout { chambers: near.chambers + far.chambers, passages }
+
+  var spared = System.new([layout], sensors_at(chamber_count), any_flight(edit rng))
+  spared.set_fault(Fault { kind: :blockage, line: 0, passage: passages.size - 1 }, 1.0)
+  var faulty = copy spared
+  for _ in 0..10 {
+    set_any_fault(edit rng, edit faulty, near.passages)
+    flight = any_flight(edit rng)
+    spared.step(flight, 0.01)
+    faulty.step(flight, 0.01)
+    for sensor in 0..3 { expect faulty.read(sensor) == spared.read(sensor) }
+  }
+}
+
+test "no fault changes a true value" (seed: u32) {
+  var rng = random.new(seed)
+  layout = any_layout(edit rng)
+  var spared = System.new([layout], sensors_at(0), any_flight(edit rng))
+  var faulty = copy spared
+  for _ in 0..8 { set_any_fault(edit rng, edit faulty, layout.passages) }
+
+  flight = any_flight(edit rng)
+  spared.step(flight, 0.01)
+  faulty.step(flight, 0.01)
+  for sensor in 0..3 {
+    expect faulty.read(sensor).true_value == spared.read(sensor).true_value
+  }
+}
+
+test "a thousand wide leaks can burst at once at Mach 4" {
+  mouth = Passage.opening(Opening { chamber: 0, faces: :oncoming, bore: 0.025, length: 0.0 })
+  sites = List.filled(1000, Passage.leak_site(LeakSite { chamber: 0, faces: :cabin, bore: 0.025 }))
+  flight = Flight { ..cruise(-2000.0, 1000.0), air_temperature: 150.0, line_temperature: 150.0 }
+  var system = System.new([line_of(1, sites + [mouth])], [], flight)
+  for passage in 0..sites.size {
+    system.set_fault(Fault { kind: :leak, line: 0, passage }, 1.0)
+  }
+
+  system.step(flight, 0.1)
+  expect system.pressure(Tap { line: 0, chamber: 0 }).is_near(flight.cabin_pressure, 100.0)
+}
