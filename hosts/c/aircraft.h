@@ -1,0 +1,24 @@
+// An aircraft with three channels of air data. Each has its own pitot line. The left and right
+// channels share a static line, and the standby has its own.
+#ifndef AIRCRAFT_H
+#define AIRCRAFT_H
+
+#include "pitot.h"
+
+#define COUNT(array) (sizeof(array) / sizeof((array)[0]))
+
+enum { LEFT_PITOT, RIGHT_PITOT, STANDBY_PITOT, MAIN_STATIC, STANDBY_STATIC, LINE_COUNT };
+
+// The passages of a pitot line, and those of a static line. Only the main one has RIGHT_TUBE.
+enum { MOUTH, DRAIN, PITOT_TUBE };
+enum { LEFT_PORT, RIGHT_PORT, STATIC_TUBE, FITTING, RIGHT_TUBE };
+
+enum { LEFT, RIGHT, STANDBY, CHANNEL_COUNT };
+enum { AIRSPEED, ALTITUDE, CLIMB_RATE, QUANTITY_COUNT };
+
+// These end the program with the library's message if it refuses the call.
+pitot_System aircraft_new(pitot_Flight flight);
+pitot_Reading aircraft_read(const pitot_System *system, int channel, int quantity);
+void or_exit(pitot_NothingOrRefusal result);
+
+#endif

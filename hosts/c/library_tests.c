@@ -1,0 +1,84 @@
+// Calls each of the library's exports from C.
+#undef NDEBUG
+#include <assert.h>
+#include <math.h>
+#include <string.h>
+
+#include "aircraft.h"
+
+static pitot_Flight cruise(double altitude) {
+  return (pitot_Flight){.altitude = altitude, .true_airspeed = 100, .air_temperature = 260,
+                        .line_temperature = 290, .cabin_pressure = 90000};
+}
+
+static void test_a_shared_leak_spares_the_standby(void) {
+  pitot_Flight flight = cruise(5000);
+  pitot_System system = aircraft_new(flight);
+  pitot_Fault leak = {.kind = pitot_FaultKind_leak, .line = MAIN_STATIC, .passage = FITTING};
+  or_exit(pitot_System_set_fault(&system, &leak, 0.5));
+  or_exit(pitot_System_step(&system, &flight, 5));
+
+  for (int channel = 0; channel < CHANNEL_COUNT; channel++) {
+    pitot_Reading reading = aircraft_read(&system, channel, ALTITUDE);
+    assert(reading.true_value == 5000);
+    if (channel == STANDBY) {
+      assert(fabs(reading.indicated - 5000) < 1e-4 && reading.faults.size == 0);
+    } else {
+      assert(reading.indicated < 4800 && reading.faults.size == 1);
+      pitot_Fault listed = reading.faults.data[0];
+      assert(listed.kind == leak.kind && listed.line == MAIN_STATIC && listed.passage == FITTING);
+    }
+    pitot_drop_Reading(&reading);
+  }
+  pitot_drop_System(&system);
+}
+
+static double pressure(const pitot_System *system, int line) {
+  pitot_F64OrRefusal result = pitot_System_pressure(system, &(pitot_Tap){.line = line});
+  assert(result.kind == pitot_F64OrRefusal_ok);
+  return result.ok;
+}
+
+static void test_a_frozen_probe_holds_its_pressure_until_it_is_heated(void) {
+  pitot_System system = aircraft_new(cruise(3000));
+  double trapped = pressure(&system, LEFT_PITOT);
+  pitot_Fault ice = {.kind = pitot_FaultKind_ice, .line = LEFT_PITOT};
+  for (ice.passage = MOUTH; ice.passage <= DRAIN; ice.passage++) {
+    or_exit(pitot_System_set_heater(&system, LEFT_PITOT, ice.passage, false));
+    or_exit(pitot_System_set_fault(&system, &ice, 1));
+  }
+
+  pitot_Flight higher = cruise(4000);
+  or_exit(pitot_System_step(&system, &higher, 60));
+  assert(fabs(pressure(&system, LEFT_PITOT) - trapped) < 1e-4);
+
+  or_exit(pitot_System_set_heater(&system, LEFT_PITOT, MOUTH, true));
+  or_exit(pitot_System_set_heater(&system, LEFT_PITOT, DRAIN, true));
+  or_exit(pitot_System_step(&system, &higher, 15));
+  assert(fabs(pressure(&system, LEFT_PITOT) - pressure(&system, RIGHT_PITOT)) < 1e-4);
+
+  ice.passage = MOUTH;
+  pitot_F64OrRefusal severity = pitot_System_severity(&system, &ice);
+  assert(severity.kind == pitot_F64OrRefusal_ok && severity.ok == 0);
+  pitot_drop_System(&system);
+}
+
+static void test_a_bad_number_is_refused_with_a_message(void) {
+  pitot_System system = aircraft_new(cruise(0));
+  pitot_Flight in_feet = cruise(35000);
+  pitot_NothingOrRefusal result = pitot_System_step(&system, &in_feet, 1);
+  assert(result.kind == pitot_NothingOrRefusal_failed);
+  assert(result.failed.reason == pitot_Reason_out_of_range);
+
+  const char *expected = "altitude is 35000, but must be from -2000 to 32000";
+  pitot_Text message = result.failed.message;
+  assert(message.size == strlen(expected) && memcmp(message.data, expected, message.size) == 0);
+  pitot_drop_Refusal(&result.failed);
+  pitot_drop_System(&system);
+}
+
+int main(void) {
+  test_a_shared_leak_spares_the_standby();
+  test_a_frozen_probe_holds_its_pressure_until_it_is_heated();
+  test_a_bad_number_is_refused_with_a_message();
+}
