@@ -10,3 +10,6 @@ compile() {
 
 compile hosts/c/library_tests.c hosts/c/aircraft.c -o dist/library_tests
 dist/library_tests
+
+compile hosts/c/trial.c hosts/c/aircraft.c -o dist/trial
+hosts/c/trial_tests.sh dist/trial

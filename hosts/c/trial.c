@@ -1,0 +1,171 @@
+// Flies one climb through a freezing cloud with each of several faults, and reports how the
+// monitors did. Given a scenario's name, it prints that flight's readings as CSV instead.
+#include <stdio.h>
+#include <string.h>
+
+#include "aircraft.h"
+#include "monitor.h"
+
+enum { STEPS_PER_SECOND = 50 };
+
+// The flight's timetable, in seconds.
+enum { CLIMB_START = 20, TROUBLE_START = 30, CLIMB_END = 200, TROUBLE_END = 220, FLIGHT_END = 300 };
+
+static pitot_Flight flight_at(double time) {
+  double progress = fmin(fmax((time - CLIMB_START) / (CLIMB_END - CLIMB_START), 0), 1);
+  double altitude = 4000 - 1000 * cos(M_PI * progress);
+  return (pitot_Flight){
+      .altitude = altitude,
+      .true_airspeed = 130,
+      .air_temperature = 278.15 - 0.0065 * altitude,
+      .line_temperature = 290,
+      .cabin_pressure = 90000,
+      .liquid_water = CLIMB_START < time && time < CLIMB_END ? 0.0005 : 0,
+  };
+}
+
+// Each of these starts its trouble or ends it.
+static void no_trouble(pitot_System *system, bool is_on) { (void)system, (void)is_on; }
+
+static void one_probe_unheated(pitot_System *system, bool is_on) {
+  or_exit(pitot_System_set_heater(system, LEFT_PITOT, MOUTH, !is_on));
+}
+
+static void all_probes_frozen(pitot_System *system, bool is_on) {
+  for (int line = LEFT_PITOT; line <= STANDBY_PITOT; line++) {
+    or_exit(pitot_System_set_heater(system, line, MOUTH, !is_on));
+    or_exit(pitot_System_set_heater(system, line, DRAIN, !is_on));
+
+    // The water in the drain freezes at once, so the mouth traps the air when it closes.
+    pitot_Fault ice = {.kind = pitot_FaultKind_ice, .line = line, .passage = DRAIN};
+    if (is_on) or_exit(pitot_System_set_fault(system, &ice, 1));
+  }
+}
+
+static void shared_line_leaking(pitot_System *system, bool is_on) {
+  pitot_Fault leak = {.kind = pitot_FaultKind_leak, .line = MAIN_STATIC, .passage = FITTING};
+  or_exit(pitot_System_set_fault(system, &leak, is_on ? 0.5 : 0));
+}
+
+static void one_tube_kinked(pitot_System *system, bool is_on) {
+  pitot_Fault kink = {.kind = pitot_FaultKind_blockage, .line = MAIN_STATIC, .passage = RIGHT_TUBE};
+  or_exit(pitot_System_set_fault(system, &kink, is_on ? 0.75 : 0));
+}
+
+typedef struct {
+  const char *name;
+  void (*set_trouble)(pitot_System *system, bool is_on);
+} Scenario;
+
+static const Scenario scenarios[] = {
+    {"healthy", no_trouble},
+    {"one-probe-iced", one_probe_unheated},
+    {"all-probes-iced", all_probes_frozen},
+    {"shared-leak", shared_line_leaking},
+    {"kinked-tube", one_tube_kinked},
+};
+
+static const char *const quantity_names[] = {"airspeed", "altitude", "climb"};
+static const double tolerances[] = {[AIRSPEED] = 5, [ALTITUDE] = 60, [CLIMB_RATE] = 3};
+
+// How one quantity's monitor did. Times are counted in steps.
+typedef struct {
+  double worst_error;  // Of any channel.
+  int alarm, wrong_vote, missed;
+} Score;
+
+static void print_reading(int second, int channel, int quantity, const pitot_Reading *reading) {
+  static const char *const channel_names[] = {"left", "right", "standby"};
+  static const char *const kind_names[] = {[pitot_FaultKind_ice] = "ice",
+                                           [pitot_FaultKind_blockage] = "blockage",
+                                           [pitot_FaultKind_leak] = "leak"};
+  printf("%d,%s,%s,%.2f,%.2f,", second, quantity_names[quantity], channel_names[channel],
+         reading->indicated, reading->true_value);
+  for (size_t at = 0; at < reading->faults.size; at++) {
+    pitot_Fault fault = reading->faults.data[at];
+    printf("%s%s:%d:%d", at ? " " : "", kind_names[fault.kind], (int)fault.line, (int)fault.passage);
+  }
+  putchar('\n');
+}
+
+// The monitor sees only what's indicated. The true value is for judging it.
+static void judge(Monitor *monitor, const pitot_Reading readings[CHANNEL_COUNT], Score *score) {
+  double shown[CHANNEL_COUNT], truth = readings[0].true_value;
+  for (int channel = 0; channel < CHANNEL_COUNT; channel++) {
+    shown[channel] = readings[channel].indicated;
+    score->worst_error = fmax(score->worst_error, fabs(shown[channel] - truth));
+  }
+
+  bool is_alarm_on = monitor_update(monitor, shown, 1.0 / STEPS_PER_SECOND);
+  bool is_vote_wrong = fabs(monitor_vote(shown) - truth) > monitor->tolerance;
+  score->alarm += is_alarm_on;
+  score->wrong_vote += is_vote_wrong;
+  score->missed += is_vote_wrong && !is_alarm_on;
+}
+
+static void fly(const Scenario *scenario, bool should_print, Score scores[QUANTITY_COUNT]) {
+  Monitor monitors[QUANTITY_COUNT];
+  for (int quantity = 0; quantity < QUANTITY_COUNT; quantity++) {
+    monitors[quantity] = (Monitor){.tolerance = tolerances[quantity]};
+    scores[quantity] = (Score){0};
+  }
+
+  pitot_System system = aircraft_new(flight_at(0));
+  for (int step = 1; step <= FLIGHT_END * STEPS_PER_SECOND; step++) {
+    pitot_Flight flight = flight_at((double)step / STEPS_PER_SECOND);
+    or_exit(pitot_System_step(&system, &flight, 1.0 / STEPS_PER_SECOND));
+
+    for (int quantity = 0; quantity < QUANTITY_COUNT; quantity++) {
+      pitot_Reading readings[CHANNEL_COUNT];
+      for (int channel = 0; channel < CHANNEL_COUNT; channel++) {
+        readings[channel] = aircraft_read(&system, channel, quantity);
+        if (should_print && step % STEPS_PER_SECOND == 0) {
+          print_reading(step / STEPS_PER_SECOND, channel, quantity, &readings[channel]);
+        }
+      }
+      judge(&monitors[quantity], readings, &scores[quantity]);
+      for (int at = 0; at < CHANNEL_COUNT; at++) pitot_drop_Reading(&readings[at]);
+    }
+
+    if (step == TROUBLE_START * STEPS_PER_SECOND) scenario->set_trouble(&system, true);
+    if (step == TROUBLE_END * STEPS_PER_SECOND) scenario->set_trouble(&system, false);
+  }
+  pitot_drop_System(&system);
+}
+
+static double seconds(int steps) { return (double)steps / STEPS_PER_SECOND; }
+
+static void print_report(void) {
+  puts("scenario         quantity  worst error  alarm (s)  wrong vote (s)  missed (s)");
+  for (size_t at = 0; at < COUNT(scenarios); at++) {
+    Score scores[QUANTITY_COUNT];
+    fly(&scenarios[at], false, scores);
+    for (int quantity = 0; quantity < QUANTITY_COUNT; quantity++) {
+      Score score = scores[quantity];
+      printf("%-16s %-8s %12.1f %10.0f %15.0f %11.0f\n", scenarios[at].name,
+             quantity_names[quantity], score.worst_error, seconds(score.alarm),
+             seconds(score.wrong_vote), seconds(score.missed));
+    }
+  }
+}
+
+int main(int argc, char **argv) {
+  if (argc == 1) {
+    print_report();
+    return 0;
+  }
+
+  for (size_t at = 0; at < COUNT(scenarios); at++) {
+    if (argc == 2 && strcmp(argv[1], scenarios[at].name) == 0) {
+      Score scores[QUANTITY_COUNT];
+      puts("time,quantity,channel,indicated,true,faults");
+      fly(&scenarios[at], true, scores);
+      return 0;
+    }
+  }
+
+  fputs("usage: trial [SCENARIO]\nscenarios:", stderr);
+  for (size_t at = 0; at < COUNT(scenarios); at++) fprintf(stderr, " %s", scenarios[at].name);
+  fputc('\n', stderr);
+  return 2;
+}

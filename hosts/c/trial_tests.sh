@@ -1,0 +1,42 @@
+#!/bin/sh
+# Checks that each scenario tells its story. The argument is the built trial program.
+set -e
+
+trial=$1
+report=$("$trial")
+
+# Takes a scenario, a quantity, and a condition on that row of the report.
+expect() {
+  echo "$report" | awk -v scenario="$1" -v quantity="$2" '
+    { error = $3; alarm = $4; wrong_vote = $5; missed = $6 }
+    $1 == scenario && $2 == quantity && ('"$3"') { found = 1 }
+    END { exit !found }' || {
+    printf '%s\n%s\n' "$report" "expected, for $1 $2: $3" >&2
+    exit 1
+  }
+}
+
+for quantity in airspeed altitude climb; do
+  expect healthy $quantity 'error < 1 && alarm == 0 && wrong_vote == 0'
+done
+
+expect one-probe-iced airspeed 'error > 100 && alarm > 150 && wrong_vote == 0'
+expect one-probe-iced altitude 'error < 1 && alarm == 0'
+expect all-probes-iced airspeed 'error > 50 && alarm == 0 && missed > 140'
+expect shared-leak altitude 'alarm > 180 && wrong_vote > 180'
+expect kinked-tube altitude 'alarm > 100 && wrong_vote == 0'
+
+# The monitor misses the three frozen probes, which agree, but each reading names its own ice.
+readings=$("$trial" all-probes-iced)
+frozen=$(echo "$readings" | grep '^200,airspeed,')
+[ "$(echo "$frozen" | cut -d, -f4 | uniq | wc -l)" -eq 1 ]
+[ "$(echo "$frozen" | cut -d, -f6)" = 'ice:0:0 ice:0:1
+ice:1:0 ice:1:1
+ice:2:0 ice:2:1' ]
+
+# By the end, the heaters have cleared it all.
+[ "$(echo "$readings" | grep -c '^300,.*,$')" -eq 9 ]
+
+status=0
+"$trial" no-such-scenario 2>/dev/null || status=$?
+[ $status -eq 2 ]
