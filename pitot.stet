@@ -68,6 +68,16 @@ export fn System.step(edit self, flight: Flight, seconds: F64) fails Refusal {
 // Starts, changes or clears a fault. The severity is from 0, which is healthy, to 1.
 export fn System.set_fault(edit self, fault: Fault, severity: F64) fails Refusal {
   claim if fails { identical(self, old self) }
+  claim every at, line in @lines { line.air == (old @lines)[at].air }
+
+  // It sets this fault and no other.
+  claim if succeeds {
+    every other: Fault {
+      if (old self).severity(other) returns before {
+        identical(@severity(other), if other == fault { severity } else { before })
+      }
+    }
+  }
 
   @check_fault(fault)
   check_range("severity", severity, 0.0, 1.0)
@@ -83,6 +93,7 @@ export fn System.severity(self, fault: Fault) -> F64 fails Refusal {
 // Switches an opening's heater. Every heater starts on.
 export fn System.set_heater(edit self, line: Int, passage: Int, is_on: Bool) fails Refusal {
   claim if fails { identical(self, old self) }
+  claim every at, each_line in @lines { each_line.air == (old @lines)[at].air }
 
   check_index("line", line, @lines.size)
   @lines[line].check_heater(passage)

@@ -65,10 +65,15 @@ pub fn Line.set_severity(edit self, passage: Int, kind: FaultKind, severity: F64
 // Says whether a fault of this line is active, with an end of its passage connected to the chamber.
 pub spec fn Line.reaches(self, fault: Fault, chamber: Int) -> Bool {
   passage = @plumbing.passages.get(fault.passage) else return false
-  @conditions[fault.passage].severity(fault.kind) > 0.0
-    and (is_connected(@plumbing.passages, @conditions, chamber, passage.start())
-      or (passage is :tube(tube)
-        and is_connected(@plumbing.passages, @conditions, chamber, tube.to)))
+  @severity(fault.passage, fault.kind) > 0.0 and match passage {
+    :tube(tube) => @connects(chamber, tube.from) or @connects(chamber, tube.to)
+    :opening(opening) => @connects(chamber, opening.chamber)
+    :leak_site(site) => @connects(chamber, site.chamber)
+  }
+}
+
+spec fn Line.connects(self, a: Int, b: Int) -> Bool {
+  is_connected(@plumbing.passages, @conditions, a, b)
 }
 
 // Adds the faults that reach a chamber, unless they're listed already. `number` is this line's.

@@ -28,3 +28,9 @@ test "a passage has to fit its line" {
   expect tube(0, 1, bore: each(0.0, 4.0)).check(2) fails Refusal { reason: :out_of_range, .. }
   expect tube(0, 1, length: -1.0).check(2) fails Refusal { reason: :out_of_range, .. }
 }
+
+test "an opening's exposure and heating are checked" {
+  plain = Opening { chamber: 0, faces: :outside, bore: 0.002, length: 0.0 }
+  opening = each(Opening { ..plain, exposure: 1.1 }, Opening { ..plain, heating: -1.0 })
+  expect Passage.opening(opening).check(1) fails Refusal { reason: :out_of_range, .. }
+}
