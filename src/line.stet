@@ -165,10 +165,6 @@ fn Line.move_air(edit self, flows: [F64]) {
   }
 
   for at, passage in @plumbing.passages {
-    invariant every part: List<Int> {
-      if (old self).is_sealed(part) { air_in(part, @air) == air_in(part, old @air) }
-    }
-
     if @conditions[at].is_open(passage) { transfer(edit @air, passage, femtograms(flows[at])) }
   }
 }

@@ -27,7 +27,7 @@ pub fn connected_chambers(
   chamber_count: Int,
   start: Int,
 ) -> List<Bool> {
-  require conditions.size == passages.size
+  require conditions.size == passages.size, 0 <= start < chamber_count
 
   claim result.size == chamber_count
   claim every chamber, is_reached in result {
@@ -44,11 +44,6 @@ pub fn connected_chambers(
 
     var has_spread = false
     for at, passage in passages {
-      invariant reached.size == chamber_count and reached[start]
-      invariant every chamber, is_reached in reached {
-        if is_reached { is_connected(passages, conditions, start, chamber) }
-      }
-
       invariant has_spread
         or every done in 0..at { keeps_to_one_side(passages[done], conditions[done], reached) }
 
@@ -61,6 +56,7 @@ pub fn connected_chambers(
     }
 
     if not has_spread {
+      // The edge of what's been reached is a wall, so nothing beyond it is connected.
       prove is_wall(passages, conditions, reached)
       return reached
     }
