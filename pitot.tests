@@ -237,3 +237,11 @@ test "a tube hides the faults beyond it only when it's blocked completely" {
   expect system.read(0).faults == [shared_ice, last_branch_blocked]
   expect system.read(2).faults == [last_branch_blocked, last_branch_leak]
 }
+
+test "a refused layout names the line that's wrong" {
+  layouts = [line_of(1, []), line_of(2, [tube(0, 1, bore: 4.0)])]
+  expect System.new(layouts, [], cruise(0.0)) fails Refusal {
+    reason: :out_of_range,
+    message: "line 1: passage 0: bore is 4, but must be from 0.000001 to 0.025",
+  }
+}
