@@ -12,3 +12,14 @@
 4. The true values come from the flight path alone, and healthy instruments settle on them.
 5. The errors are the ones a pilot is taught to expect, whatever the length of the caller's steps.
 6. A call with a bad number is refused and changes nothing. No accepted call gives a reading that isn't a finite number.
+
+## Other rules
+- A fault is active whenever its severity is above 0. A reading lists it as soon as it's set, though pressures only change in a step.
+- A fault that's cleared is no longer listed, even while the error that it left is dying away.
+- Ice and a blockage on the same opening are both listed, and each narrows what the other leaves.
+- Faults are listed by passage and then by kind, with an airspeed sensor's pitot side first.
+- Sealed air keeps its mass, so its pressure follows the line's temperature.
+- Airspeed shows 0 when the pitot pressure is below the static pressure.
+- An open drain makes a healthy airspeed read slightly low, by about 0.02% in the trial's aircraft.
+- Ice stays as it is in cold, dry air, and melted ice leaves no water in the line.
+- Switching a heater is refused if the opening has none.
