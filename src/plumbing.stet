@@ -23,7 +23,8 @@ const max_volume = 1.0
 pub type Plumbing {
   pub readonly passages: List<Passage>,
   volumes: List<F64>,
-  network: Network,  // It has a node for each chamber, and an edge for each tube.
+  max_conductances: List<F64>,  // One for each passage.
+  network: Network,             // It has a node for each chamber, and an edge for each tube.
 }
 
 pub fn Plumbing.new(layout: LineLayout) -> Plumbing {
@@ -41,7 +42,39 @@ pub fn Plumbing.new(layout: LineLayout) -> Plumbing {
     check_range("chamber {at}: volume with tubes", volumes[at], min_volume, F64.infinity())
   }
 
-  Plumbing { passages: layout.passages, volumes, network: Network.new(volumes.size, edges) }
+  Plumbing {
+    passages: layout.passages,
+    max_conductances: max_conductances(layout.passages, volumes),
+    volumes,
+    network: Network.new(layout.chambers.size, edges),
+  }
+}
+
+// In kg/(s Pa) for each m³. At this rate a chamber evens out in about a picosecond.
+const max_conductance_per_volume = 1e7
+
+// A flow is a conductance times a rounded difference of pressures. With a hundred wide holes in a
+// tiny chamber, that rounding alone could take out more air than the chamber has. Both the rounding
+// in each flow and the number of flows grow with the chamber's passages, so the limit goes by the
+// square of their count. It's far above the conductances of a line that could be built.
+fn max_conductances(passages: [Passage], volumes: [F64]) -> List<F64> {
+  var counts = List.filled(volumes.size, 0)
+  for passage in passages {
+    counts[passage.start()] += 1
+    if passage is :tube(tube) { counts[tube.to] += 1 }
+  }
+
+  limits = List.filled_by(volumes.size, chamber => {
+    max_conductance_per_volume * volumes[chamber] / F64(counts[chamber]).powi(2)
+  })
+
+  passages.map(passage => {
+    if passage is :tube(tube) {
+      min(limits[tube.from], limits[tube.to])
+    } else {
+      limits[passage.start()]
+    }
+  })
 }
 
 // Returns the air that a chamber holds for each pascal, in kg.
@@ -92,7 +125,8 @@ fn Plumbing.conductances(self, bores: [F64], pressures: [F64], around: Surroundi
   List.filled_by(@passages.size, at => {
     passage = @passages[at]
     (near, far) = (pressures[passage.start()], end_pressure(passage, pressures, around))
-    conductance(bores[at], passage.length(), near, far, around.line_temperature)
+    unlimited = conductance(bores[at], passage.length(), near, far, around.line_temperature)
+    min(unlimited, @max_conductances[at])
   })
 }
 
