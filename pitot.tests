@@ -1,3 +1,5 @@
+import ./src/flight { Air }
+import ./src/passage { LeakSite, Passage }
 import ./src/samples {
   cabin_fitting, cruise, drain, freezing_cloud, line_of, pitot_mouth, static_port, tube,
 }
@@ -20,6 +22,7 @@ const panel: [Sensor; 3] = [
 const iced_mouth = Fault { kind: :ice, line: 0, passage: 0 }
 const blocked_mouth = Fault { kind: :blockage, line: 0, passage: 0 }
 const blocked_drain = Fault { kind: :blockage, line: 0, passage: 1 }
+const iced_port = Fault { kind: :ice, line: 1, passage: 0 }
 const taped_port = Fault { kind: :blockage, line: 1, passage: 0 }
 const kinked_tube = Fault { kind: :blockage, line: 1, passage: 1 }
 const cabin_leak = Fault { kind: :leak, line: 1, passage: 2 }
@@ -41,6 +44,20 @@ test "healthy instruments start on the true values" {
   expect system.error(altimeter).abs() < 1e-5 and system.shows(climb) == 0.0
 }
 
+// The true and the indicated speed share their formulas, so their agreeing doesn't show them right.
+test "both airspeeds depend on the air's temperature" {
+  // At sea level, that's true airspeed * sqrt(288.15 / temperature). The last is Mach 0.8 at 35,000
+  // feet, which tables give as 271.9 knots.
+  (altitude, true_airspeed, air_temperature, expected) = each(
+    (0.0, 100.0, 233.15, 111.17),
+    (0.0, 100.0, 318.15, 95.17),
+    (10_668.0, 237.23, 218.808, 139.89),
+  )
+  reading =
+    light_aircraft(Flight { ..cruise(altitude, true_airspeed), air_temperature }).read(speed)
+  expect reading.true_value.is_near(expected, 0.02) and reading.indicated.is_near(expected, 0.05)
+}
+
 test "healthy instruments lag a little in a climb, and then settle" {
   var system = light_aircraft(cruise(1000.0))
   system.step(cruise(1200.0, 120.0), 20.0)
@@ -56,6 +73,15 @@ test "after one time constant, the climb needle has gone 63% of the way" {
   var system = light_aircraft(cruise(1000.0))
   system.step(cruise(980.0), 2.0)
   expect system.shows(climb).is_near(-6.32, 0.03)
+}
+
+test "each climb sensor has its own lag" {
+  sensors = [0.5, 3.0, 9.0].map(lag => Sensor.climb_rate(ClimbSensor { tap: static_tap, lag }))
+  var system = light_aircraft(cruise(1000.0), sensors)
+  system.step(cruise(1030.0), 3.0)
+
+  // That's 10 * (1 - exp(-3 / lag)).
+  for sensor, rate in [9.98, 6.32, 2.83] { expect system.shows(sensor).is_near(rate, 0.02) }
 }
 
 test "a sensor has to be connected to a chamber that exists" {
@@ -139,6 +165,19 @@ test "a leak from a pressurized cabin makes altitude and airspeed read low, unti
   expect system.error(altimeter).abs() < 1e-5
 }
 
+test "a leak fills its chamber with the air that the site faces" {
+  (faces, pressure) =
+    each((Air.oncoming, 107_582.0), (Air.outside, 101_325.0), (Air.cabin, 80_000.0))
+  site = Passage.leak_site(LeakSite { chamber: 0, faces, bore: 0.001 })
+  var system = System.new([line_of(1, [site])], [], cruise(5000.0))
+  system.set_fault(Fault { kind: :leak, line: 0, passage: 0 }, 1.0)
+  for _ in 0..2 {
+    system.step(Flight { ..cruise(0.0), air_temperature: 288.15 }, 3.0)
+  }
+
+  expect system.pressure(Tap { line: 0, chamber: 0 }).is_near(pressure, 2.0)
+}
+
 test "a fault has to suit its passage, and its severity is from 0 to 1" {
   var system = light_aircraft(cruise(0.0))
   for fault in [Fault { ..cabin_leak, line: 2 }, Fault { ..cabin_leak, passage: 3 }] {
@@ -173,6 +212,40 @@ test "an unheated mouth ices over in a cloud, and its heater clears it" {
   system.set_heater(0, 0, true)
   system.step(cloud, 15.0)
   expect system.severity(iced_mouth) == 0.0 and system.error(speed).abs() < 0.03
+}
+
+test "a heater takes time to melt ice, and stops when it's switched off" {
+  cold = Flight { ..freezing_cloud(3000.0), liquid_water: 0.0 }
+  var system = light_aircraft(cold)
+  system.set_heater(0, 0, false)
+  system.set_fault(iced_mouth, 1.0)
+  system.set_heater(0, 0, true)
+  expect system.severity(iced_mouth) == 1.0
+
+  // The mouth is 40 K above freezing, so 1 mm of its 2.5 mm radius clears in 5 s.
+  system.step(cold, 5.0)
+  left = system.severity(iced_mouth)
+  expect left.is_near(0.6, 0.001) and system.read(speed).faults == [iced_mouth]
+
+  system.set_heater(0, 0, false)
+  system.step(cold, 5.0)
+  expect system.severity(iced_mouth) == left
+}
+
+fn climb_with_narrow_port(ice: F64, blockage: F64) -> Reading {
+  var system = light_aircraft(freezing_cloud(0.0))
+  system.set_fault(taped_port, blockage)
+  system.set_fault(iced_port, ice)
+  system.step(freezing_cloud(50.0), 5.0)
+  system.read(altimeter)
+}
+
+test "ice and a blockage each narrow what the other leaves, and both are listed" {
+  (ice, blockage) = each((0.5, 0.8), (0.8, 0.5))
+  both = climb_with_narrow_port(ice, blockage)
+  expect both.indicated.is_near(climb_with_narrow_port(0.0, 0.9).indicated, 1e-6)
+  expect both.indicated < climb_with_narrow_port(0.0, 0.8).indicated - 10.0
+  expect both.faults == [iced_port, taped_port]
 }
 
 test "only an opening can have ice, and only a heated one has a switch" {

@@ -8,6 +8,26 @@ test "a leg moves steadily from one flight to the next" {
   expect leg.flight_after(399) == leg.to
 }
 
+test "every number of a flight changes steadily over a leg" {
+  to = Flight {
+    altitude: 400.0,
+    true_airspeed: 60.0,
+    air_temperature: 240.0,
+    line_temperature: 310.0,
+    cabin_pressure: 60_000.0,
+    liquid_water: 0.002,
+  }
+
+  expect Leg.new(cruise(0.0), to, 2.0).flight_after(99) == Flight {
+    altitude: 100.0,
+    true_airspeed: 90.0,
+    air_temperature: 270.0,
+    line_temperature: 295.0,
+    cabin_pressure: 75_000.0,
+    liquid_water: 0.0005,
+  }
+}
+
 test "the shortest leg has one tick" { expect Leg.new(cruise(0.0), cruise(0.0), 1e-6).ticks == 1 }
 
 test "a leg has to take some time, and no more than a day" {

@@ -21,6 +21,18 @@ test "in a steady climb, a thin tube lags by the textbook's time constant" {
   expect lag_seconds.is_near(0.728, 0.005)
 }
 
+test "a warm tube lags more than a cold one, since its air is more viscous" {
+  // The viscosities are 1.329e-5 and 2.285e-5 Pa s, where the test above has 1.798e-5.
+  (line_temperature, expected) = each((200.0, 0.538), (400.0, 0.925))
+  (from, to) =
+    (Flight { ..cruise(0.0), line_temperature }, Flight { ..cruise(10.0), line_temperature })
+  var line = Line.new(line_of(2, [static_port(0), tube(0, 1, 0.001, 1.0)]), from)
+  line.fly(Leg.new(from, to, 10.0))
+
+  lag_seconds = (line.pressure(1) - to.surroundings().outside) / 12.0
+  expect lag_seconds.is_near(expected, 0.005)
+}
+
 test "a jump in pressure doesn't overshoot" {
   layout = line_of(3, [pitot_mouth(0), tube(0, 1, 0.025, 0.0), tube(1, 2)])
   var line = Line.new(layout, cruise(0.0, 0.0))
