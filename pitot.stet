@@ -1,13 +1,14 @@
 // Simulates the air lines and pressure sensors behind airspeed, altitude and climb rate. Units are
 // SI, and parts are named by their positions in the caller's lists, from 0.
 
-part isolation
+part isolation, terms
 
 import ./src/airspeed
 import ./src/atmosphere
-import ./src/fault { Fault }
+import ./src/fault { Condition, Fault }
 import ./src/flight { Flight, Leg }
 import ./src/line { Line }
+import ./src/passage { Passage }
 import ./src/plumbing { LineLayout }
 import ./src/refusal { Refusal, check_index, check_range }
 import ./src/sensor { Sensor, Tap }
@@ -67,6 +68,7 @@ export fn System.step(edit self, flight: Flight, seconds: F64) fails Refusal {
 
 // Starts, changes or clears a fault. The severity is from 0, which is healthy, to 1.
 export fn System.set_fault(edit self, fault: Fault, severity: F64) fails Refusal {
+  claim succeeds == ((old self).can_have(fault) and 0.0 <= severity <= 1.0)
   claim if fails { identical(self, old self) }
   claim every at, line in @lines { line.air == (old @lines)[at].air }
 
@@ -79,6 +81,13 @@ export fn System.set_fault(edit self, fault: Fault, severity: F64) fails Refusal
     }
   }
 
+  // It changes nothing else, not even this passage's heater.
+  claim if succeeds {
+    @differs_only_at(old self, fault.line, fault.passage)
+      and @condition(fault.line, fault.passage).is_heater_on
+        == (old self).condition(fault.line, fault.passage).is_heater_on
+  }
+
   @check_fault(fault)
   check_range("severity", severity, 0.0, 1.0)
   @lines[fault.line].set_severity(fault.passage, fault.kind, severity)
@@ -86,14 +95,25 @@ export fn System.set_fault(edit self, fault: Fault, severity: F64) fails Refusal
 
 // Returns how bad a fault is now, such as how far ice has closed an opening.
 export fn System.severity(self, fault: Fault) -> F64 fails Refusal {
+  claim succeeds == @can_have(fault)
+
   @check_fault(fault)
   @lines[fault.line].severity(fault.passage, fault.kind)
 }
 
 // Switches an opening's heater. Every heater starts on.
 export fn System.set_heater(edit self, line: Int, passage: Int, is_on: Bool) fails Refusal {
+  claim succeeds == (old self).has_heater(line, passage)
   claim if fails { identical(self, old self) }
   claim every at, each_line in @lines { each_line.air == (old @lines)[at].air }
+
+  // It switches this heater, and changes nothing else, not even this opening's ice.
+  claim if succeeds {
+    @differs_only_at(old self, line, passage) and identical(@condition(line, passage), Condition {
+      ..(old self).condition(line, passage),
+      is_heater_on: is_on,
+    })
+  }
 
   check_index("line", line, @lines.size)
   @lines[line].check_heater(passage)

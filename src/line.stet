@@ -13,8 +13,8 @@ import ./sealing { air_in, leads_out, stays_shut }
 const femtograms_per_kg = 1_000_000_000_000_000_000
 
 pub type Line {
-  plumbing: Plumbing,
-  conditions: List<Condition>,  // One for each passage.
+  pub readonly plumbing: Plumbing,
+  pub readonly conditions: List<Condition>,  // One for each passage.
 
   // Each chamber's air, in femtograms. Flows are worked out in floats but moved as whole numbers,
   // so rounding can't make or lose any air.
@@ -106,6 +106,15 @@ pub fn Line.check_heater(self, passage: Int) {
 
 pub fn Line.set_heater(edit self, passage: Int, is_on: Bool) {
   @conditions[passage].is_heater_on = is_on
+}
+
+// Says whether two lines are the same in everything but one passage's condition.
+pub spec fn Line.differs_only_at(self, other: Line, passage: Int) -> Bool {
+  @conditions.size == other.conditions.size
+    and identical(self, Line { ..other, conditions: @conditions })
+    and every at, condition in @conditions {
+      at == passage or identical(condition, other.conditions[at])
+    }
 }
 
 pub fn Line.fly(edit self, leg: Leg) {

@@ -1,0 +1,33 @@
+// The terms that the claims of System's calls use. They repeat the rules in their own words, and
+// don't call the code's checks, so that a slip in one of those breaks a proof.
+
+part of pitot
+
+spec fn System.passage(self, line: Int, passage: Int) -> Passage? {
+  (try @lines.get(line)).plumbing.passages.get(passage)
+}
+
+spec fn System.condition(self, line: Int, passage: Int) -> Condition {
+  @lines[line].conditions[passage]
+}
+
+spec fn System.can_have(self, fault: Fault) -> Bool {
+  passage = @passage(fault.line, fault.passage) else return false
+  match fault.kind {
+    :ice => passage is :opening(_)
+    :blockage => passage is not :leak_site(_)
+    :leak => passage is :leak_site(_)
+  }
+}
+
+spec fn System.has_heater(self, line: Int, passage: Int) -> Bool {
+  @passage(line, passage) is some(:opening(opening)) and opening.heating > 0.0
+}
+
+// Says whether two systems are the same in everything but one passage's condition.
+spec fn System.differs_only_at(self, other: System, line: Int, passage: Int) -> Bool {
+  identical(self, System { ..other, lines: @lines })
+    and @lines.size == other.lines.size
+    and @lines[line].differs_only_at(other.lines[line], passage)
+    and every at in 0..@lines.size { at == line or identical(@lines[at], other.lines[at]) }
+}
