@@ -11,6 +11,7 @@ import ./src/line { Line }
 import ./src/passage { Passage }
 import ./src/plumbing { LineLayout }
 import ./src/refusal { Refusal, check_index, check_range }
+import ./src/sealing { air_in }
 import ./src/sensor { Sensor, Tap }
 
 // An aircraft's lines and sensors, at one moment of a flight.
@@ -51,6 +52,7 @@ export fn System.new(layouts: [LineLayout], sensors: [Sensor], flight: Flight) -
 
 // Flies at a steady rate from the last flight to this one, in 0.000001 to 86,400 seconds.
 export fn System.step(edit self, flight: Flight, seconds: F64) fails Refusal {
+  claim succeeds == (is_valid_flight(flight) and 1e-6 <= seconds <= 86_400.0)
   claim if fails { identical(self, old self) }
 
   // What becomes of a line depends only on that line and the flight path.
@@ -58,6 +60,25 @@ export fn System.step(edit self, flight: Flight, seconds: F64) fails Refusal {
     @lines.size == old @lines.size and every at, line in old @lines {
       identical(@lines[at], line.flown(Leg.new(old @flight, flight, seconds)))
     }
+  }
+
+  // It leaves the sensors, blockages, leaks and heater switches as they were.
+  claim identical(@sensors, old @sensors)
+  claim every at, line in old @lines { @lines[at].has_settings_of(line) }
+
+  // **Trapped air.** Any set of chambers whose ways out all stay shut keeps exactly the air it had.
+  claim if Leg.new(old @flight, flight, seconds) returns flown {
+    every at, line in old @lines {
+      every part: List<Int> {
+        if line.stays_sealed(part, flown) { air_in(part, @lines[at].air) == air_in(part, line.air) }
+      }
+    }
+  }
+
+  // It records the flight path, from which `read` takes the true values.
+  claim if succeeds {
+    identical(@flight, flight)
+      and identical(@true_climb_rate, (flight.altitude - (old @flight).altitude) / seconds)
   }
 
   leg = Leg.new(@flight, flight, seconds)
@@ -129,6 +150,15 @@ export fn System.read(self, sensor: Int) -> Reading fails Refusal {
     every fault: Fault {
       result.faults.count_of(fault) == if @reaches(fault, @sensors[sensor]) { 1 } else { 0 }
     }
+  }
+
+  // **True values** come from the flight path alone, and so no fault can change them.
+  claim if succeeds {
+    identical(result.true_value, match @sensors[sensor] {
+      :airspeed(_) => @flight.calibrated_airspeed()
+      :altitude(_) => @flight.altitude
+      :climb_rate(_) => @true_climb_rate
+    })
   }
 
   check_index("sensor", sensor, @sensors.size)

@@ -3,6 +3,15 @@
 
 part of pitot
 
+spec fn is_valid_flight(flight: Flight) -> Bool {
+  -2000.0 <= flight.altitude <= 32_000.0
+    and 0.0 <= flight.true_airspeed <= 1000.0
+    and 150.0 <= flight.air_temperature <= 500.0
+    and 150.0 <= flight.line_temperature <= 500.0
+    and 500.0 <= flight.cabin_pressure <= 200_000.0
+    and 0.0 <= flight.liquid_water <= 0.02
+}
+
 spec fn System.passage(self, line: Int, passage: Int) -> Passage? {
   (try @lines.get(line)).plumbing.passages.get(passage)
 }

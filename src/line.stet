@@ -118,13 +118,15 @@ pub spec fn Line.differs_only_at(self, other: Line, passage: Int) -> Bool {
 }
 
 pub fn Line.fly(edit self, leg: Leg) {
+  claim @has_settings_of(old self)
+
   // **Trapped air.** Any set of chambers whose ways out all stay shut keeps exactly the air it had.
   claim every part: List<Int> {
     if (old self).stays_sealed(part, leg) { air_in(part, @air) == air_in(part, old @air) }
   }
 
   for tick in 0..leg.ticks {
-    invariant identical(@plumbing, old @plumbing)
+    invariant @has_settings_of(old self)
     invariant every part: List<Int> {
       if (old self).stays_sealed(part, leg) {
         @stays_sealed(part, leg) and air_in(part, @air) == air_in(part, old @air)
@@ -140,6 +142,18 @@ pub fn Line.flown(self, leg: Leg) -> Line {
   var line = copy self
   line.fly(leg)
   line
+}
+
+// Says whether two lines have the same parts, blockages, leaks and heater switches. Their ice may
+// differ, but only in openings.
+pub spec fn Line.has_settings_of(self, other: Line) -> Bool {
+  identical(@plumbing, other.plumbing) and every at, passage in @plumbing.passages {
+    (own, others) = (@conditions[at], other.conditions[at])
+    identical(
+      own,
+      if passage is :opening(_) { Condition { ..others, ice: own.ice } } else { others },
+    )
+  }
 }
 
 pub spec fn Line.stays_sealed(self, part: [Int], leg: Leg) -> Bool {
