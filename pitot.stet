@@ -9,7 +9,7 @@ import ./src/fault { Condition, Fault }
 import ./src/flight { Flight, Leg }
 import ./src/line { Line }
 import ./src/passage { Passage }
-import ./src/plumbing { LineLayout }
+import ./src/plumbing { LineLayout, has_no_tiny_chamber, is_valid_layout }
 import ./src/refusal { Refusal, check_index, check_range }
 import ./src/sealing { air_in }
 import ./src/sensor { Sensor, Tap }
@@ -32,15 +32,45 @@ pub data Reading {
 // Makes a healthy system that has settled in level flight. It keeps its own copy of the layout.
 export fn System.new(layouts: [LineLayout], sensors: [Sensor], flight: Flight) -> System
     fails Refusal {
+  // Bad numbers are refused. Good ones are accepted, though this leaves out a chamber that only
+  // reaches the smallest volume with its tubes.
+  spec is_valid = is_valid_flight(flight)
+    and (every layout in layouts { is_valid_layout(layout) })
+    and (every sensor in sensors { is_valid_sensor(sensor, layouts) })
+
+  claim if succeeds { is_valid }
+  claim if is_valid and every layout in layouts { has_no_tiny_chamber(layout) } { succeeds }
+
+  // It has the caller's parts, with no faults, and with every heater on.
+  claim if succeeds {
+    identical(result.sensors, sensors)
+      and identical(result.flight, flight)
+      and result.true_climb_rate == 0.0
+  }
+
+  claim if succeeds {
+    result.lines.size == layouts.size
+      and every at, line in result.lines { line.is_healthy_build_of(layouts[at]) }
+  }
+
   flight.check()
 
   var lines = List<Line>()
   for at, layout in layouts {
+    invariant lines.size == at
+    invariant every done in 0..at {
+      is_valid_layout(layouts[done]) and lines[done].is_healthy_build_of(layouts[done])
+    }
+
     line = Line.new(layout, flight) catch refusal { fail refusal.about("line {at}") }
     lines.push(line)
   }
 
   for at, sensor in sensors {
+    invariant lines.size == layouts.size
+    invariant every number, line in lines { line.is_healthy_build_of(layouts[number]) }
+    invariant every done in 0..at { is_valid_sensor(sensors[done], layouts) }
+
     sensor.check(lines) catch refusal { fail refusal.about("sensor {at}") }
     if sensor is :climb_rate(climb) {
       lines[climb.tap.line].add_climb_meter(at, climb.tap.chamber, climb.lag)
@@ -171,6 +201,8 @@ export fn System.read(self, sensor: Int) -> Reading fails Refusal {
 
 // Returns the pressure in a chamber, in Pa.
 export fn System.pressure(self, tap: Tap) -> F64 fails Refusal {
+  claim succeeds == tap.is_in(@lines)
+
   tap.check(@lines)
   @pressure_at(tap)
 }

@@ -12,6 +12,19 @@ spec fn is_valid_flight(flight: Flight) -> Bool {
     and 0.0 <= flight.liquid_water <= 0.02
 }
 
+spec fn is_valid_sensor(sensor: Sensor, layouts: [LineLayout]) -> Bool {
+  match sensor {
+    :airspeed(taps) =>
+      is_valid_tap(taps.pitot_tap, layouts) and is_valid_tap(taps.static_tap, layouts)
+    :altitude(tap) => is_valid_tap(tap, layouts)
+    :climb_rate(climb) => is_valid_tap(climb.tap, layouts) and 1e-6 <= climb.lag <= 3600.0
+  }
+}
+
+spec fn is_valid_tap(tap: Tap, layouts: [LineLayout]) -> Bool {
+  layouts.get(tap.line) is some(layout) and 0 <= tap.chamber < layout.chambers.size
+}
+
 spec fn System.passage(self, line: Int, passage: Int) -> Passage? {
   (try @lines.get(line)).plumbing.passages.get(passage)
 }

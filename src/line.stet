@@ -25,6 +25,8 @@ pub type Line {
 
 // Makes a healthy line that has settled in this flight.
 pub fn Line.new(layout: LineLayout, flight: Flight) -> Line {
+  claim if succeeds { result.is_healthy_build_of(layout) }
+
   plumbing = Plumbing.new(layout)
   conditions = List.filled(plumbing.passages.size, Condition {})
   pressures = plumbing.settled_pressures(clear_bores(plumbing, conditions), flight.surroundings())
@@ -33,6 +35,14 @@ pub fn Line.new(layout: LineLayout, flight: Flight) -> Line {
   })
 
   Line { plumbing, conditions, air, temperature: flight.line_temperature }
+}
+
+pub spec fn Line.is_healthy_build_of(self, layout: LineLayout) -> Bool {
+  identical(@plumbing.passages, layout.passages)
+    and @air.size == layout.chambers.size
+    and every condition in @conditions {
+      condition == Condition { ice: 0.0, blockage: 0.0, leak: 0.0, is_heater_on: true }
+    }
 }
 
 pub fn Line.pressure(self, chamber: Int) -> F64 {

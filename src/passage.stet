@@ -64,7 +64,25 @@ pub fn Passage.length(self) -> F64 {
   }
 }
 
+pub spec fn is_valid_passage(passage: Passage, chamber_count: Int) -> Bool {
+  match passage {
+    :tube(tube) => 0 <= tube.from < chamber_count
+      and 0 <= tube.to < chamber_count
+      and tube.from != tube.to
+      and 1e-6 <= tube.bore <= 0.025
+      and 0.0 <= tube.length <= 1000.0
+    :opening(opening) => 0 <= opening.chamber < chamber_count
+      and 1e-6 <= opening.bore <= 0.025
+      and 0.0 <= opening.length <= 1000.0
+      and 0.0 <= opening.exposure <= 1.0
+      and 0.0 <= opening.heating <= 1000.0
+    :leak_site(site) => 0 <= site.chamber < chamber_count and 1e-6 <= site.bore <= 0.025
+  }
+}
+
 pub fn Passage.check(self, chamber_count: Int) {
+  claim succeeds == is_valid_passage(self, chamber_count)
+
   check_index("chamber", @start(), chamber_count)
   check_range("bore", @bore(), 1e-6, 0.025)
   check_range("length", @length(), 0.0, 1000.0)
@@ -84,7 +102,11 @@ pub fn Passage.check(self, chamber_count: Int) {
   }
 }
 
-pub fn Tube.volume(self) -> F64 { area(@bore) * @length }
+pub fn Tube.volume(self) -> F64 {
+  claim if 0.0 <= @bore <= 0.025 and 0.0 <= @length <= 1000.0 { 0.0 <= result <= 1.0 }
+
+  area(@bore) * @length
+}
 
 // Entering and leaving a passage cost half a dynamic pressure and a whole one.
 const end_losses = 1.5

@@ -3,7 +3,7 @@
 import ./atmosphere { gas_constant }
 import ./flight { Surroundings }
 import ./network { Network, Node }
-import ./passage { Passage, conductance }
+import ./passage { Passage, conductance, is_valid_passage }
 import ./refusal { check_range }
 
 // A space that has one pressure, such as a probe's body, a tee or a sensor's cavity. Its volume is
@@ -27,9 +27,25 @@ pub type Plumbing {
   network: Network,             // It has a node for each chamber, and an edge for each tube.
 }
 
+pub spec fn is_valid_layout(layout: LineLayout) -> Bool {
+  (every chamber in layout.chambers { 0.0 <= chamber.volume <= 1.0 })
+    and every passage in layout.passages { is_valid_passage(passage, layout.chambers.size) }
+}
+
+pub spec fn has_no_tiny_chamber(layout: LineLayout) -> Bool {
+  every chamber in layout.chambers { chamber.volume >= 1e-7 }
+}
+
 pub fn Plumbing.new(layout: LineLayout) -> Plumbing {
+  claim if succeeds { is_valid_layout(layout) }
+  claim if is_valid_layout(layout) and has_no_tiny_chamber(layout) { succeeds }
+
   var volumes = layout.chambers.map(chamber => chamber.volume), edges = List<(Int, Int)>()
   for at, passage in layout.passages {
+    invariant every number, chamber in layout.chambers {
+      if chamber.volume >= min_volume { volumes[number] >= min_volume }
+    }
+
     passage.check(volumes.size) catch refusal { fail refusal.about("passage {at}") }
     :tube(tube) = passage else continue
     volumes[tube.from] += tube.volume() / 2.0

@@ -15,6 +15,10 @@ pub data ClimbSensor {
 
 pub type Sensor = airspeed(AirspeedSensor) | altitude(Tap) | climb_rate(ClimbSensor)
 
+pub spec fn Tap.is_in(self, lines: [Line]) -> Bool {
+  0 <= @line < lines.size and 0 <= @chamber < lines[@line].air.size
+}
+
 pub fn Tap.check(self, lines: [Line]) {
   check_index("line", @line, lines.size)
   check_index("chamber", @chamber, lines[@line].air.size)
@@ -29,6 +33,12 @@ pub fn Sensor.taps(self) -> List<Tap> {
 }
 
 pub fn Sensor.check(self, lines: [Line]) {
+  claim succeeds == match self {
+    :airspeed(sensor) => sensor.pitot_tap.is_in(lines) and sensor.static_tap.is_in(lines)
+    :altitude(tap) => tap.is_in(lines)
+    :climb_rate(sensor) => sensor.tap.is_in(lines) and 1e-6 <= sensor.lag <= 3600.0
+  }
+
   for tap in @taps() { tap.check(lines) }
   if self is :climb_rate(sensor) { check_range("lag", sensor.lag, 1e-6, 3600.0) }
 }
