@@ -49,11 +49,21 @@ fn any_layout(edit rng: random.Rng, first: Int = 0) -> LineLayout {
   }
 }
 
+fn possible_faults(passages: [Passage]) -> List<Fault> {
+  var faults = List<Fault>()
+  for at, passage in passages {
+    for kind in FaultKind.all {
+      if can_have(passage, kind) { faults.push(Fault { kind, line: 0, passage: at }) }
+    }
+  }
+
+  faults
+}
+
 fn set_any_fault(edit rng: random.Rng, edit system: System, passages: [Passage]) {
-  passage = rng.below(passages.size)
-  kind = pick(edit rng, FaultKind.all.filter(each_kind => can_have(passages[passage], each_kind)))
+  fault = pick(edit rng, possible_faults(passages))
   severity = pick(edit rng, [0.0, 1e-300, 0.5, 1.0 - F64.epsilon(), 1.0])
-  system.set_fault(Fault { kind, line: 0, passage }, severity)
+  system.set_fault(fault, severity)
 }
 
 fn sensors_at(chamber: Int) -> List<Sensor> {
@@ -100,6 +110,55 @@ test "no fault gets past a blocked tube" (seed: u32) {
     spared.step(flight, 0.01)
     faulty.step(flight, 0.01)
     for sensor in 0..3 { expect faulty.read(sensor) == spared.read(sensor) }
+  }
+}
+
+// The proof of exact lists has its own idea of what a fault can reach. This asks the air.
+test "a fault that isn't listed makes no difference to the reading" (seed: u32) {
+  var rng = random.new(seed)
+  layout = any_layout(edit rng)
+  var spared = System.new([layout], sensors_at(0) + sensors_at(2), any_flight(edit rng))
+  for at, passage in layout.passages {
+    if passage is :tube(_) and rng.below(3) > 0 {
+      spared.set_fault(Fault { kind: :blockage, line: 0, passage: at }, pick(edit rng, [
+        0.99, 1.0, 1.0,
+      ]))
+    }
+  }
+
+  flight = any_flight(edit rng)
+  var expected = copy spared
+  expected.step(flight, 0.02)
+  for fault in possible_faults(layout.passages) {
+    if spared.severity(fault) > 0.0 { continue }
+    var faulty = copy spared
+    faulty.set_fault(fault, pick(edit rng, [0.5, 1.0]))
+    is_listed = List.filled_by(6, sensor => faulty.read(sensor).faults.has(fault))
+    faulty.step(flight, 0.02)
+    for sensor in 0..6 {
+      expect is_listed[sensor] or faulty.read(sensor) == expected.read(sensor)
+    }
+  }
+}
+
+test "ice stays from 0 to 1, and never grows in dry air" (seed: u32) {
+  var rng = random.new(seed)
+  layout = any_layout(edit rng)
+  ices = possible_faults(layout.passages).filter(fault => fault.kind == :ice)
+  var from = any_flight(edit rng)
+  var system = System.new([layout], [], from)
+  for _ in 0..20 {
+    set_any_fault(edit rng, edit system, layout.passages)
+    before = ices.map(ice => system.severity(ice))
+    to = any_flight(edit rng)
+    system.step(to, pick(edit rng, [1e-6, 0.02]))
+
+    is_dry = from.liquid_water == 0.0 and to.liquid_water == 0.0
+    for at, ice in ices {
+      expect 0.0 <= system.severity(ice) <= if is_dry { before[at] } else { 1.0 }
+    }
+
+    from = to
   }
 }
 
