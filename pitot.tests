@@ -84,6 +84,54 @@ test "each climb sensor has its own lag" {
   for sensor, rate in [9.98, 6.32, 2.83] { expect system.shows(sensor).is_near(rate, 0.02) }
 }
 
+test "a needle that's quicker than a tick follows a steep dive, and doesn't overshoot" {
+  var system =
+    light_aircraft(cruise(1000.0), [:climb_rate(ClimbSensor { tap: static_tap, lag: 1e-6 })])
+  for step in 1..=400 {
+    was_at = atmosphere.altitude_at(system.pressure(static_tap))
+    system.step(cruise(1000.0 - 0.4 * F64(step)), 0.004)
+    line_rate = (atmosphere.altitude_at(system.pressure(static_tap)) - was_at) / 0.004
+    expect system.shows(0).is_near(line_rate, 1e-6)
+  }
+
+  expect system.shows(0).is_near(-100.0, 0.1)
+}
+
+test "ice and the climb needle keep time, even in steps that are shorter than a tick" {
+  steps = each(1, 300, 4000)
+  var system = light_aircraft(freezing_cloud(1000.0))
+  system.set_heater(0, 0, false)
+  for step in 1..=steps {
+    system.step(freezing_cloud(1000.0 + 20.0 * F64(step) / F64(steps)), 2.0 / F64(steps))
+  }
+
+  // The mouth has swept up 0.1 kg/m², which is 0.109 mm of its 2.5 mm radius.
+  expect system.severity(iced_mouth).is_near(0.0436, 0.0001)
+  expect system.shows(climb).is_near(6.32, 0.03)
+}
+
+// Air flows through both lines from chamber 0 to chamber 1, so all four pressures differ.
+fn drafty_lines(sensors: [Sensor]) -> System {
+  lines =
+    [1.0, 0.01].map(length => line_of(2, [pitot_mouth(0), tube(0, 1, 0.001, length), drain(1)]))
+  System.new(lines, sensors, cruise(1000.0))
+}
+
+test "each sensor reads the chambers that it taps" {
+  tap = Tap { line: each(0, 1), chamber: each(0, 1) }
+  other = Tap { line: each(0, 1), chamber: each(0, 1) }
+  var system = drafty_lines([
+    :airspeed(AirspeedSensor { pitot_tap: other, static_tap: tap }),
+    :altitude(tap),
+    :climb_rate(ClimbSensor { tap, lag: 2.0 }),
+  ])
+
+  system.step(cruise(1000.0), 0.1)
+  expect system.shows(speed) == airspeed.calibrated(system.pressure(other) - system.pressure(tap))
+  expect system.shows(altimeter) == atmosphere.altitude_at(system.pressure(tap))
+  expect system.shows(climb).abs() < 1e-5
+}
+
 test "a sensor has to be connected to a chamber that exists" {
   bad_tap = each(Tap { line: 2, chamber: 0 }, Tap { line: 0, chamber: -1 })
   sensor = each(
@@ -276,6 +324,23 @@ test "a reading lists the faults of its own lines, until they're cleared" {
   expect system.read(speed).faults == []
 }
 
+test "the pitot side's faults come first, even if its line comes last" {
+  taps = AirspeedSensor {
+    pitot_tap: Tap { line: 1, chamber: 0 },
+    static_tap: Tap { line: 0, chamber: 1 },
+  }
+
+  var system = drafty_lines([:airspeed(taps)])
+  faults = [(1, 0), (1, 2), (0, 1), (0, 2)].map(((line, passage)) => Fault {
+    kind: :blockage,
+    line,
+    passage,
+  })
+
+  for fault in reverse faults { system.set_fault(fault, 0.5) }
+  expect system.read(speed).faults == faults
+}
+
 // One static port feeds three altimeters, each by its own tube. The last one's fitting can leak.
 fn three_altimeters() -> System {
   line = line_of(4, [static_port(0), tube(0, 1), tube(0, 2), tube(0, 3), cabin_fitting(3)])
@@ -316,5 +381,13 @@ test "a refused layout names the line that's wrong" {
   expect System.new(layouts, [], cruise(0.0)) fails Refusal {
     reason: :out_of_range,
     message: "line 1: passage 0: bore is 4, but must be from 0.000001 to 0.025",
+  }
+}
+
+test "a refused sensor is named too" {
+  sensors = [Sensor.altitude(static_tap), :altitude(Tap { line: 1, chamber: 2 })]
+  expect light_aircraft(cruise(0.0), sensors) fails Refusal {
+    reason: :no_such_part,
+    message: "sensor 1: there is no chamber 2",
   }
 }

@@ -15,3 +15,8 @@ test "Mach 0.8 at 35,000 feet shows as 272 knots" {
 }
 
 test "the needle doesn't go below zero" { expect calibrated(-500.0) == 0.0 }
+
+test "the needle leaves zero at the least pressure" {
+  // That's sqrt(2 * pressure / 1.225).
+  expect calibrated(0.006125).is_near(0.1, 1e-5)
+}

@@ -30,6 +30,11 @@ test "every number of a flight changes steadily over a leg" {
 
 test "the shortest leg has one tick" { expect Leg.new(cruise(0.0), cruise(0.0), 1e-6).ticks == 1 }
 
+test "no tick is longer than 5 ms, however long the leg" {
+  leg = Leg.new(cruise(0.0), cruise(0.0), each(0.0051, 0.0124, 61.0, 86_400.0))
+  expect 0.0025 < leg.tick_seconds() <= 0.005
+}
+
 test "a leg has to take some time, and no more than a day" {
   seconds = each(0.0, -1.0, 86_401.0, F64.nan(), F64.infinity())
   expect Leg.new(cruise(0.0), cruise(0.0), seconds) fails Refusal { reason: :out_of_range, .. }

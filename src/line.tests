@@ -1,5 +1,7 @@
 import ./refusal { Refusal }
-import ./samples { cruise, drain, freezing_cloud, line_of, pitot_mouth, static_port, tube }
+import ./samples {
+  cabin_fitting, cruise, drain, freezing_cloud, line_of, pitot_mouth, static_port, tube,
+}
 
 test "a pitot line starts settled, and its drain costs it very little" {
   flight = cruise(3000.0)
@@ -10,6 +12,16 @@ test "a pitot line starts settled, and its drain costs it very little" {
 
   line.fly(Leg.new(flight, flight, 1.0))
   expect line.pressure(1).is_near(first, 1e-5)
+}
+
+test "a line starts settled even if it lags by hours" {
+  flight = cruise(3000.0)
+  line = Line.new(line_of(2, [pitot_mouth(0), tube(0, 1, 0.0001)]), flight)
+  expect line.pressure(1).is_near(flight.surroundings().oncoming, 1e-4)
+}
+
+test "a line with no opening starts with the air outside" {
+  expect Line.new(line_of(1, [cabin_fitting(0)]), cruise(5000.0)).pressure(0).is_near(54_019.9, 0.1)
 }
 
 test "in a steady climb, a thin tube lags by the textbook's time constant" {
@@ -61,6 +73,31 @@ test "a chamber needs a volume, which may come from its tubes alone" {
 
   layout.chambers[2].volume = each(0.0, -1e-4, 1.1, F64.nan())
   expect Line.new(layout, cruise(0.0)) fails Refusal { reason: :out_of_range, .. }
+}
+
+test "a chamber holds from 0.1 ml to a cubic meter, even of air at Mach 3" {
+  flight = cruise(0.0, 1000.0)
+  var layout = line_of(1, [pitot_mouth(0)])
+  layout.chambers[0].volume = each(1e-7, 1.0)
+  expect Line.new(layout, flight).pressure(0).is_near(flight.surroundings().oncoming, 1e-4)
+
+  layout.chambers[0].volume = 0.99e-7
+  expect Line.new(layout, flight) fails Refusal { reason: :out_of_range, .. }
+}
+
+test "a line that's all but sealed still loses its air" {
+  (passage, kind, severity) = each(
+    (static_port(0), FaultKind.ice, 0.999),
+    (static_port(0), FaultKind.blockage, 0.999),
+    (cabin_fitting(0), FaultKind.leak, 0.002),
+  )
+  var layout = line_of(1, [passage])
+  layout.chambers[0].volume = 1e-7
+  var line = Line.new(layout, freezing_cloud(0.0))
+  line.set_severity(0, kind, severity)
+
+  line.fly(Leg.new(freezing_cloud(0.0), freezing_cloud(5000.0), 10.0))
+  expect 80_000.0 < line.pressure(0) < 101_324.99
 }
 
 test "a sealed line evens out inside, and keeps all of its air" {
