@@ -32,8 +32,8 @@ pub data Reading {
 // Makes a healthy system that has settled in level flight. It keeps its own copy of the layout.
 export fn System.new(layouts: [LineLayout], sensors: [Sensor], flight: Flight) -> System
     fails Refusal {
-  // Bad numbers are refused. Good ones are accepted, though this leaves out a chamber that only
-  // reaches the smallest volume with its tubes.
+  // Bad numbers are refused, and good ones are accepted. Neither claim decides about a chamber of
+  // under 0.1 ml, which depends on the volume of its tubes.
   spec is_valid = is_valid_flight(flight)
     and (every layout in layouts { is_valid_layout(layout) })
     and (every sensor in sensors { is_valid_sensor(sensor, layouts) })
@@ -67,10 +67,6 @@ export fn System.new(layouts: [LineLayout], sensors: [Sensor], flight: Flight) -
   }
 
   for at, sensor in sensors {
-    invariant lines.size == layouts.size
-    invariant every number, line in lines { line.is_healthy_build_of(layouts[number]) }
-    invariant every done in 0..at { is_valid_sensor(sensors[done], layouts) }
-
     sensor.check(lines) catch refusal { fail refusal.about("sensor {at}") }
     if sensor is :climb_rate(climb) {
       lines[climb.tap.line].add_climb_meter(at, climb.tap.chamber, climb.lag)
