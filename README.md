@@ -86,18 +86,26 @@ Free each system, reading and refusal with its `pitot_drop_…` function. A bad 
 
 ## What's proved
 
-These hold for every layout, in every call that returns.
+These hold for every layout, in every call that returns. Each says where its proof stops.
 
-- Faults and heaters on lines that a sensor doesn't tap never change its indicated or true value, by even one bit.
-- A line, or any part of one, keeps exactly its air through a step if each way out is completely blocked, is a leak site that isn't leaking, or is iced shut and doesn't thaw. When ice thaws is only tested.
-- A reading lists, once each, exactly the active faults on passages that open tubes connect to its sensor.
-- Setting a fault sets that one and no other. Neither that nor switching a heater moves any air.
+- Faults and heaters on lines that a sensor doesn't tap never change its indicated or true value, by even one bit. That a completely blocked tube protects the readings beyond it, on the same line, is only tested.
+- A line, or any part of one, keeps exactly its air through a step if each way out is completely blocked, is a leak site that isn't leaking, or is iced shut and doesn't thaw. When ice thaws, and what pressure that air gives, are only tested.
+- A reading lists, once each, exactly the active faults on passages that open tubes connect to its sensor. Their order is only tested.
+- A new system has your passages and sensors, no faults, and every heater on. That it starts settled, with your volumes and lags, is only tested.
+- Setting a fault sets that one, and switching a heater switches that one. Neither changes anything else.
+- A step leaves every blockage, leak and heater switch as it was, and changes ice only in openings. How it changes the ice is only tested.
+- True values come from the flight path alone, so no fault changes them. The altitude is your latest, and the climb rate is the last step's change in altitude over its time. The formula for airspeed is only tested.
+- A call is refused if a number is out of range, or a part doesn't exist or doesn't suit it, and is otherwise accepted. Whether a chamber of under 0.1 ml is large enough with its tubes is only tested, as are a refusal's reason and message.
 - A refused call changes nothing.
 
 ## What's only tested
 
-- The physics: against published tables, textbook lag, a slow explicit model, and the classic failures, such as an airspeed that follows altitude.
-- That a completely blocked tube protects the readings beyond it, on the same line.
-- That faults don't change the true values, and healthy instruments settle on them.
-- That bad numbers are refused, and that numbers at the ends of their ranges give finite readings. Indexes and sums inside the library are checked at run time, where a bug would abort the program.
+- The physics: against published tables, textbook lag, and the classic failures, such as an airspeed that follows altitude. Random lines are also compared with a slow explicit model, through faults, ice and changing weather, below Mach 1.
+- That healthy instruments settle on the true values, and that one long step gives what many short ones do.
+- That a fault that isn't listed makes no difference to a reading, and that ice stays from 0 to 1 and never grows in dry air.
+- That numbers at the ends of their ranges give finite readings.
 - The C caller, by test/hosts.sh.
+
+## What's checked at run time
+
+No proof says that every call returns. Indexes and sums inside the library, and that each flow is a finite number, are checked as it runs, where a bug would abort the program.
