@@ -201,6 +201,21 @@ test "a kink makes the altimeter lag, but it gets there" {
   expect system.error(altimeter).abs() < 0.001
 }
 
+test "a restrictor slows the altimeter when a port suddenly clears, however long the steps" {
+  steps = each(1, 20, 2000)
+  var line = line_of(2, [static_port(0), tube(0, 1, 0.0003, 0.0005)])
+  line.chambers[0].volume = 5e-6
+  var system = System.new([line], [:altitude(Tap { line: 0, chamber: 1 })], cruise(0.0))
+  tape = Fault { ..taped_port, line: 0 }
+  system.set_fault(tape, 1.0)
+  system.step(cruise(3000.0), 1.0)
+  system.set_fault(tape, 0.0)
+
+  // 31 kPa drives 14.3 mg/s through the 0.3 mm hole. In 0.1 s that's 1.17% of the air, or 99 m.
+  for _ in 0..steps { system.step(cruise(3000.0), 0.1 / F64(steps)) }
+  expect system.shows(0).is_near(99.0, 2.0)
+}
+
 test "a leak from a pressurized cabin makes altitude and airspeed read low, until it's mended" {
   var system = light_aircraft(cruise(10_000.0, 230.0))
   system.set_fault(cabin_leak, 0.8)

@@ -224,6 +224,14 @@ fn change_any_passage(
 test "any line's pressures and ice follow the model, through faults and changing weather" (
   seed: u32,
 ) {
+  compare_with_model(seed)
+}
+
+test "a line with several holes follows the model as it warms quickly" {
+  compare_with_model(656_413_526)
+}
+
+fn compare_with_model(seed: u32) {
   var rng = random.new(seed)
   (layout, first) = (any_layout(edit rng), any_flight(edit rng))
   var system = System.new([layout], [], first)
