@@ -177,10 +177,24 @@ fn any_flight(edit rng: random.Rng) -> Flight {
   }
 }
 
-// The bores are narrow, so that the chambers lag by thousands of pascals and ice closes them fast.
-fn any_passage(edit rng: random.Rng) -> Passage {
+// Each power of ten in the range is as likely as any other.
+fn any_scale(edit rng: random.Rng, low: F64, high: F64) -> F64 {
+  low * (high / low).pow(rng.float())
+}
+
+type Sizes =
+  // The bores are narrow, so that chambers lag by thousands of pascals and ice closes them fast.
+  | slow
+  // Pinholes meet wide tubes and tiny chambers, which even out too fast for the model's ticks.
+  | mixed
+
+fn any_passage(edit rng: random.Rng, sizes: Sizes) -> Passage {
   (chamber, faces) = (rng.below(3), Air.all[rng.below(3)])
-  (bore, length) = (between(edit rng, 0.0005, 0.001), between(edit rng, 0.0, 0.3))
+  (bore, length) = match sizes {
+    :slow => (between(edit rng, 0.0005, 0.001), between(edit rng, 0.0, 0.3))
+    :mixed => (any_scale(edit rng, 1e-4, 0.025), any_scale(edit rng, 1e-5, 10.0))
+  }
+
   (exposure, heating) = (rng.float(), between(edit rng, 1.0, 60.0))
   match rng.below(3) {
     0 => :opening(Opening { chamber, faces, bore, length, exposure, heating })
@@ -189,10 +203,17 @@ fn any_passage(edit rng: random.Rng) -> Passage {
   }
 }
 
-fn any_layout(edit rng: random.Rng) -> LineLayout {
+fn any_volume(edit rng: random.Rng, sizes: Sizes) -> F64 {
+  match sizes {
+    :slow => between(edit rng, 2e-4, 4e-4)
+    :mixed => any_scale(edit rng, 1e-7, 1e-3)
+  }
+}
+
+fn any_layout(edit rng: random.Rng, sizes: Sizes = :slow) -> LineLayout {
   LineLayout {
-    chambers: List.filled_by(3, _ => Chamber { volume: between(edit rng, 2e-4, 4e-4) }),
-    passages: List.filled_by(6, _ => any_passage(edit rng)),
+    chambers: List.filled_by(3, _ => Chamber { volume: any_volume(edit rng, sizes) }),
+    passages: List.filled_by(6, _ => any_passage(edit rng, sizes)),
   }
 }
 
@@ -279,5 +300,50 @@ test "one long step gives what many short ones do" (seed: u32) {
 
   for chamber, pressure in pressures_in(long) {
     expect pressure.is_near(short.pressure(Tap { line: 0, chamber }), 1e-4)
+  }
+}
+
+// Returns what each pipe brings into a chamber, in kg/s, if its pressure is off by `error`.
+fn Model.inflows(self, chamber: Int, chamber_pressures: [F64], error: F64) -> List<F64> {
+  var pressures = chamber_pressures + Air.all.map(air => pressure_of(air, @flight))
+  pressures[chamber] += error
+  @pipes.map(pipe => {
+    flow = pipe.flow(pressures, @flight.line_temperature)
+    if pipe.to == chamber { flow } else if pipe.from == chamber { -flow } else { 0.0 }
+  })
+}
+
+// Takes a short step, in which each passage's flow has to be between those that the pressures
+// before and after it would drive. That's to within 2%, and the model's pressures to within 1 Pa.
+fn expect_possible_flows(edit system: System, model: Model, seconds: F64) {
+  before = pressures_in(system)
+  system.step(model.flight, seconds)
+  after = pressures_in(system)
+
+  for chamber in 0..3 {
+    pascals_per_kg = 287.053 * model.flight.line_temperature / model.volumes[chamber]
+    for direction in [1.0, -1.0] {
+      first = model.inflows(chamber, before, -direction)
+      last = model.inflows(chamber, after, -direction)
+      limits = List.filled_by(first.size, at => max(direction * first[at], direction * last[at]))
+      most_kg = limits.sum(limit => limit + 0.02 * limit.abs()) * seconds
+      expect direction * (after[chamber] - before[chamber]) <= most_kg * pascals_per_kg + 1e-5
+    }
+  }
+}
+
+test "however sudden a fault, a chamber gains or loses just what its passages can carry" (
+  seed: u32,
+) {
+  var rng = random.new(seed)
+  layout = any_layout(edit rng, :mixed)
+
+  // Here ice neither grows nor melts.
+  flight = Flight { ..any_flight(edit rng), air_temperature: 190.0, liquid_water: 0.0 }
+  var system = System.new([layout], [], flight)
+  var model = Model.new(layout, pressures_in(system), flight)
+  for _ in 0..20 {
+    change_any_passage(edit rng, edit system, edit model, layout.passages)
+    expect_possible_flows(edit system, model, any_scale(edit rng, 0.001, 0.005))
   }
 }
