@@ -98,6 +98,9 @@ pub fn Plumbing.capacity(self, chamber: Int, temperature: F64) -> F64 {
   @volumes[chamber] / (gas_constant * temperature)
 }
 
+// Each pass at least halves the error in the conductances, so this many leave only rounding.
+const max_passes = 60
+
 // Returns the air, in kg, that goes from each passage's start to its end in a short time. `bores`
 // has each passage's width now.
 pub fn Plumbing.flows(
@@ -107,8 +110,15 @@ pub fn Plumbing.flows(
   around: Surroundings,
   seconds: F64,
 ) -> List<F64> {
-  conductances = @conductances(bores, pressures, around)
-  changes = @pressure_changes(conductances, pressures, around, seconds)
+  // A hole with no drop across it has hundreds of times the conductance of one with a large drop.
+  // So the conductances have to suit the pressures that they lead to, and not just those before.
+  var conductances = @conductances(bores, pressures, around)
+  var changes = @pressure_changes(conductances, pressures, around, seconds)
+  for _ in 0..max_passes {
+    after = List.filled_by(pressures.size, chamber => pressures[chamber] + changes[chamber])
+    if not correct(edit conductances, @conductances(bores, after, around)) { break }
+    changes = @pressure_changes(conductances, pressures, around, seconds)
+  }
 
   List.filled_by(@passages.size, at => {
     passage = @passages[at]
@@ -120,15 +130,27 @@ pub fn Plumbing.flows(
   })
 }
 
-// Each pass at least halves the error in the conductances, so this many leave only rounding.
-const settling_passes = 60
+// Replaces the conductances that are out by over 1%, and says whether there were any. Leaving the
+// others as they are keeps a fault beyond a blocked tube from changing them, by causing more
+// passes.
+fn correct(edit conductances: [F64], better: [F64]) -> Bool {
+  var has_changed = false
+  for at, edit value in conductances {
+    if value.is_near(better[at], 0.01 * better[at]) { continue }
+    value = better[at]
+    has_changed = true
+  }
+
+  has_changed
+}
+
 const settling_seconds = 1e9
 
 // Returns the pressures that a line ends up with in steady surroundings. A part that has no
 // opening is filled with outside air.
 pub fn Plumbing.settled_pressures(self, bores: [F64], around: Surroundings) -> List<F64> {
   var pressures = List.filled(@volumes.size, around.outside)
-  for _ in 0..settling_passes {
+  for _ in 0..max_passes {
     conductances = @conductances(bores, pressures, around)
     changes = @pressure_changes(conductances, pressures, around, settling_seconds)
     for chamber, change in changes { pressures[chamber] += change }
