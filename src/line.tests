@@ -14,9 +14,9 @@ test "a pitot line starts settled, and its drain costs it very little" {
   expect line.pressure(1).is_near(first, 1e-5)
 }
 
-test "a line starts settled even if it lags by hours" {
+test "a line starts settled even if it lags by hours, or by centuries" {
   flight = cruise(3000.0)
-  line = Line.new(line_of(2, [pitot_mouth(0), tube(0, 1, 0.0001)]), flight)
+  line = Line.new(line_of(2, [pitot_mouth(0), tube(0, 1, each(0.0001, 1e-6))]), flight)
   expect line.pressure(1).is_near(flight.surroundings().oncoming, 1e-4)
 }
 
