@@ -95,6 +95,31 @@ test "every reading is finite, and every pressure is one that the air could give
   }
 }
 
+// A chamber's volume decides how long it takes to settle, but not where.
+test "a line starts between the pressures at its openings, whatever its volumes" (seed: u32) {
+  var rng = random.new(seed)
+  (layout, flight) = (any_layout(edit rng), any_flight(edit rng))
+
+  // The slowest tubes that there are join all of the chambers.
+  passages =
+    layout.passages + List.filled_by(chamber_count - 1, at => tube(at, at + 1, 1e-6, 1000.0))
+  system = System.new([LineLayout { ..layout, passages }], [], flight)
+  resized = System.new([line_of(chamber_count, passages)], [], flight)
+
+  around = flight.surroundings()
+  sources = passages.filter_map(passage => {
+    if passage is :opening(opening) { around.pressure_of(opening.faces) } else { none }
+  })
+
+  (lowest, highest) = (sources.min() else around.outside, sources.max() else around.outside)
+  for chamber in 0..chamber_count {
+    tap = Tap { line: 0, chamber }
+    pressure = system.pressure(tap)
+    expect pressure.is_near(pressure.clamp(lowest, highest), 1e-6 * pressure)
+    expect pressure.is_near(resized.pressure(tap), 1e-6 * pressure)
+  }
+}
+
 test "no fault gets past a blocked tube" (seed: u32) {
   var rng = random.new(seed)
   (near, far) = (any_layout(edit rng), any_layout(edit rng, chamber_count))
