@@ -19,7 +19,7 @@
 - Ice and a blockage on the same opening are both listed, and each narrows what the other leaves.
 - Faults are listed by passage and then by kind, with an airspeed sensor's pitot side first.
 - Sealed air keeps its mass, so its pressure follows the line's temperature.
-- A part of a line that has no opening starts with outside air. One that would take centuries to settle starts only part of the way there.
+- A part of a line that has no opening starts with outside air.
 - A tiny chamber with hundreds of wide passages may even out more slowly than their bores suggest, since flows are limited to keep rounding from emptying it.
 - Airspeed shows 0 when the pitot pressure is below the static pressure.
 - An open drain makes a healthy airspeed read slightly low, by about 0.02% in the trial's aircraft.

@@ -144,7 +144,8 @@ fn correct(edit conductances: [F64], better: [F64]) -> Bool {
   has_changed
 }
 
-const settling_seconds = 1e9
+// This has to dwarf any line's lag, and one chamber behind one tube can lag by 1e21 seconds.
+const settling_seconds = 1e50
 
 // Returns the pressures that a line ends up with in steady surroundings. A part that has no
 // opening is filled with outside air.
