@@ -1,3 +1,4 @@
+import ./passage { Opening }
 import ./refusal { Refusal }
 import ./samples {
   cabin_fitting, cruise, drain, freezing_cloud, line_of, pitot_mouth, static_port, tube,
@@ -18,6 +19,17 @@ test "a line starts settled even if it lags by hours, or by centuries" {
   flight = cruise(3000.0)
   line = Line.new(line_of(2, [pitot_mouth(0), tube(0, 1, each(0.0001, 1e-6))]), flight)
   expect line.pressure(1).is_near(flight.surroundings().oncoming, 1e-4)
+}
+
+test "a line starts settled even between very dense air and very thin air" {
+  flight = Flight { ..cruise(-2000.0, 1000.0), air_temperature: 150.0, cabin_pressure: 500.0 }
+  inlet = Opening { chamber: 0, faces: :oncoming, bore: 1e-5, length: 1000.0 }
+  outlet = Opening { ..inlet, faces: :cabin, length: 0.2 }
+  line = Line.new(line_of(1, [:opening(inlet), :opening(outlet)]), flight)
+
+  // Along a fine tube, the square of the pressure falls steadily.
+  (high, low) = (flight.surroundings().oncoming.powi(2), flight.cabin_pressure.powi(2))
+  expect line.pressure(0).is_near((low + (high - low) * 0.2 / 1000.2).sqrt(), 2.0)
 }
 
 test "a line with no opening starts with the air outside" {
