@@ -120,6 +120,35 @@ test "a line starts between the pressures at its openings, whatever its volumes"
   }
 }
 
+test "in steady flight, a healthy line stays as it started" (seed: u32) {
+  var rng = random.new(seed)
+
+  // With an opening to each air, there's a flow to settle. The smallest chambers would move
+  // soonest.
+  openings = Air.all.map(faces => Passage.opening(Opening {
+    chamber: Int(faces),
+    faces,
+    bore: pick(edit rng, [1e-4, 0.001, 0.025]),
+    length: pick(edit rng, [0.0, 1.0, 1000.0]),
+  }))
+
+  layout = LineLayout {
+    chambers: List.filled(chamber_count, Chamber { volume: 1e-7 }),
+    passages: any_layout(edit rng).passages + openings,
+  }
+
+  for _ in 0..20 {
+    flight = Flight { ..any_flight(edit rng), liquid_water: 0.0 }
+    started = System.new([layout], [], flight)
+    var flown = copy started
+    flown.step(flight, 0.02)
+    for chamber in 0..chamber_count {
+      tap = Tap { line: 0, chamber }
+      expect (flown.pressure(tap) / started.pressure(tap)).is_near(1.0, 1e-7)
+    }
+  }
+}
+
 test "no fault gets past a blocked tube" (seed: u32) {
   var rng = random.new(seed)
   (near, far) = (any_layout(edit rng), any_layout(edit rng, chamber_count))
