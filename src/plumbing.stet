@@ -98,9 +98,6 @@ pub fn Plumbing.capacity(self, chamber: Int, temperature: F64) -> F64 {
   @volumes[chamber] / (gas_constant * temperature)
 }
 
-// Each pass at least halves the error in the conductances, so this many leave only rounding.
-const max_passes = 60
-
 // Returns the air, in kg, that goes from each passage's start to its end in a short time. `bores`
 // has each passage's width now.
 pub fn Plumbing.flows(
@@ -110,15 +107,7 @@ pub fn Plumbing.flows(
   around: Surroundings,
   seconds: F64,
 ) -> List<F64> {
-  // A hole with no drop across it has hundreds of times the conductance of one with a large drop.
-  // So the conductances have to suit the pressures that they lead to, and not just those before.
-  var conductances = @conductances(bores, pressures, around)
-  var changes = @pressure_changes(conductances, pressures, around, seconds)
-  for _ in 0..max_passes {
-    after = List.filled_by(pressures.size, chamber => pressures[chamber] + changes[chamber])
-    if not correct(edit conductances, @conductances(bores, after, around)) { break }
-    changes = @pressure_changes(conductances, pressures, around, seconds)
-  }
+  (conductances, changes) = @solve(bores, pressures, around, seconds, tolerance: 0.01)
 
   List.filled_by(@passages.size, at => {
     passage = @passages[at]
@@ -130,34 +119,54 @@ pub fn Plumbing.flows(
   })
 }
 
-// Replaces the conductances that are out by over 1%, and says whether there were any. Leaving the
-// others as they are keeps a fault beyond a blocked tube from changing them, by causing more
-// passes.
-fn correct(edit conductances: [F64], better: [F64]) -> Bool {
-  var has_changed = false
-  for at, edit value in conductances {
-    if value.is_near(better[at], 0.01 * better[at]) { continue }
-    value = better[at]
-    has_changed = true
-  }
-
-  has_changed
-}
-
 // This has to dwarf any line's lag, and one chamber behind one tube can lag by 1e21 seconds.
 const settling_seconds = 1e50
 
 // Returns the pressures that a line ends up with in steady surroundings. A part that has no
 // opening is filled with outside air.
 pub fn Plumbing.settled_pressures(self, bores: [F64], around: Surroundings) -> List<F64> {
-  var pressures = List.filled(@volumes.size, around.outside)
+  pressures = List.filled(@volumes.size, around.outside)
+  (_, changes) = @solve(bores, pressures, around, settling_seconds, tolerance: 0.0)
+  changes.map(change => around.outside + change)
+}
+
+// Correcting a conductance in full could overshoot by as much again, since a wider outlet leaves
+// thinner air, which flows less.
+const share_corrected = 0.8
+
+// Each pass leaves about 0.6 of the error at worst, so this many leave only rounding.
+const max_passes = 100
+
+// Returns each passage's conductance over some time, and each chamber's change in pressure.
+//
+// A hole with no drop across it has hundreds of times the conductance of one with a large drop. So
+// each is corrected until it suits the pressures that it leads to, within a share of `tolerance`.
+fn Plumbing.solve(
+  self,
+  bores: [F64],
+  pressures: [F64],
+  around: Surroundings,
+  seconds: F64,
+  tolerance: F64,
+) -> (List<F64>, List<F64>) {
+  var conductances = @conductances(bores, pressures, around)
+  var changes = @pressure_changes(conductances, pressures, around, seconds)
   for _ in 0..max_passes {
-    conductances = @conductances(bores, pressures, around)
-    changes = @pressure_changes(conductances, pressures, around, settling_seconds)
-    for chamber, change in changes { pressures[chamber] += change }
+    after = List.filled_by(pressures.size, chamber => pressures[chamber] + changes[chamber])
+    var has_corrected = false
+    for at, suited in @conductances(bores, after, around) {
+      // One that's near enough has to stay as it is, or a fault beyond a blocked tube would change
+      // it, by causing more passes.
+      if conductances[at].is_near(suited, tolerance * suited) { continue }
+      conductances[at] += share_corrected * (suited - conductances[at])
+      has_corrected = true
+    }
+
+    if not has_corrected { break }
+    changes = @pressure_changes(conductances, pressures, around, seconds)
   }
 
-  pressures
+  (conductances, changes)
 }
 
 fn Plumbing.conductances(self, bores: [F64], pressures: [F64], around: Surroundings) -> List<F64> {
