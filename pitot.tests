@@ -110,6 +110,18 @@ test "ice and the climb needle keep time, even in steps that are shorter than a 
   expect system.shows(climb).is_near(6.32, 0.03)
 }
 
+test "a pinhole leaks even in the shortest steps" {
+  steps = each(1, 10_000)
+  var line = line_of(1, [:leak_site(LeakSite { chamber: 0, faces: :outside, bore: 1e-6 })])
+  line.chambers[0].volume = 1e-7
+  sensor = Sensor.climb_rate(ClimbSensor { tap: Tap { line: 0, chamber: 0 }, lag: 0.001 })
+  var system = System.new([line], [sensor], cruise(20_000.0))
+  system.step(cruise(23_000.0), 1.0)
+  system.set_fault(Fault { kind: :leak, line: 0, passage: 0 }, 1.0)
+  for _ in 0..steps { system.step(cruise(23_000.0), 0.01 / F64(steps)) }
+  expect system.shows(0).is_near(0.245, 0.001)
+}
+
 // Air flows through both lines from chamber 0 to chamber 1, so all four pressures differ.
 fn drafty_lines(sensors: [Sensor]) -> System {
   lines =
