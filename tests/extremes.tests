@@ -149,6 +149,30 @@ test "in steady flight, a healthy line stays as it started" (seed: u32) {
   }
 }
 
+test "the slightest flow moves as much air in the shortest steps as in a longer one" (seed: u32) {
+  var rng = random.new(seed)
+  (from, to) = (any_flight(edit rng), any_flight(edit rng))
+  (faces, bore) = (pick(edit rng, Air.all), pick(edit rng, [1e-6, 3e-6, 1e-5]))
+  layout = LineLayout {
+    chambers: any_layout(edit rng).chambers,
+    passages: [:leak_site(LeakSite { chamber: 0, faces, bore })],
+  }
+
+  var long = System.new([layout], [], from)
+  long.step(to, 0.005)
+  long.set_fault(Fault { kind: :leak, line: 0, passage: 0 }, pick(edit rng, [0.01, 0.1, 1.0]))
+  tap = Tap { line: 0, chamber: 0 }
+  first = long.pressure(tap)
+
+  var short = copy long
+  long.step(to, 1e-4)
+  for _ in 0..100 { short.step(to, 1e-6) }
+
+  // The second term is for the last digits of a float.
+  tolerance = 0.02 * (long.pressure(tap) - first).abs() + 1e-14 * first
+  expect short.pressure(tap).is_near(long.pressure(tap), tolerance)
+}
+
 test "no fault gets past a blocked tube" (seed: u32) {
   var rng = random.new(seed)
   (near, far) = (any_layout(edit rng), any_layout(edit rng, chamber_count))
