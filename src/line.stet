@@ -10,13 +10,14 @@ import ./reach { connected_chambers, is_connected }
 import ./refusal { Refusal, check_index }
 import ./sealing { air_in, leads_out, stays_shut }
 
-const femtograms_per_kg = 1_000_000_000_000_000_000
+// A yoctogram is less than a molecule, so that no flow that matters is rounded away.
+const yoctograms_per_kg = 1e27
 
 pub type Line {
   pub readonly plumbing: Plumbing,
   pub readonly conditions: List<Condition>,  // One for each passage.
 
-  // Each chamber's air, in femtograms. Flows are worked out in floats but moved as whole numbers,
+  // Each chamber's air, in yoctograms. Flows are worked out in floats but moved as whole numbers,
   // so rounding can't make or lose any air.
   pub readonly air: List<i128>,
   temperature: F64,
@@ -31,7 +32,7 @@ pub fn Line.new(layout: LineLayout, flight: Flight) -> Line {
   conditions = List.filled(plumbing.passages.size, Condition {})
   pressures = plumbing.settled_pressures(clear_bores(plumbing, conditions), flight.surroundings())
   air = List.filled_by(pressures.size, chamber => {
-    femtograms(pressures[chamber] * plumbing.capacity(chamber, flight.line_temperature))
+    yoctograms(pressures[chamber] * plumbing.capacity(chamber, flight.line_temperature))
   })
 
   Line { plumbing, conditions, air, temperature: flight.line_temperature }
@@ -46,7 +47,7 @@ pub spec fn Line.is_healthy_build_of(self, layout: LineLayout) -> Bool {
 }
 
 pub fn Line.pressure(self, chamber: Int) -> F64 {
-  F64(@air[chamber]) / F64(femtograms_per_kg) / @plumbing.capacity(chamber, @temperature)
+  F64(@air[chamber]) / yoctograms_per_kg / @plumbing.capacity(chamber, @temperature)
 }
 
 pub fn Line.add_climb_meter(edit self, sensor: Int, chamber: Int, lag_seconds: F64) {
@@ -198,7 +199,7 @@ fn Line.move_air(edit self, flows: [F64]) {
   }
 
   for at, passage in @plumbing.passages {
-    if @conditions[at].is_open(passage) { transfer(edit @air, passage, femtograms(flows[at])) }
+    if @conditions[at].is_open(passage) { transfer(edit @air, passage, yoctograms(flows[at])) }
   }
 }
 
@@ -229,10 +230,11 @@ fn clear_bores(plumbing: Plumbing, conditions: [Condition]) -> List<F64> {
   List.filled_by(conditions.size, at => conditions[at].clear_bore(plumbing.passages[at]))
 }
 
-// An Int holds only 9 kg of femtograms, so the whole kilograms are converted separately.
-fn femtograms(kg: F64) -> i128 {
-  whole = kg.trunc()
-  i128(nearest(whole)) * femtograms_per_kg + nearest((kg - whole) * F64(femtograms_per_kg))
+// A float only converts to an Int, so this takes the last 18 digits separately.
+fn yoctograms(kg: F64) -> i128 {
+  split = 1_000_000_000_000_000_000
+  high = kg * (yoctograms_per_kg / F64(split))
+  i128(nearest(high.trunc())) * split + nearest((high - high.trunc()) * F64(split))
 }
 
 fn nearest(x: F64) -> Int {

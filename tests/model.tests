@@ -327,7 +327,7 @@ fn expect_possible_flows(edit system: System, model: Model, seconds: F64) {
       last = model.inflows(chamber, after, -direction)
       limits = List.filled_by(first.size, at => max(direction * first[at], direction * last[at]))
       most_kg = limits.sum(limit => limit + 0.02 * limit.abs()) * seconds
-      expect direction * (after[chamber] - before[chamber]) <= most_kg * pascals_per_kg + 1e-5
+      expect direction * (after[chamber] - before[chamber]) <= most_kg * pascals_per_kg + 1e-9
     }
   }
 }
