@@ -40,3 +40,10 @@ ice:2:0 ice:2:1' ]
 status=0
 "$trial" no-such-scenario 2>/dev/null || status=$?
 [ $status -eq 2 ]
+
+# Readings that couldn't be written mustn't look like a success.
+for scenario in '' healthy; do
+  status=0
+  "$trial" $scenario >&- 2>/dev/null || status=$?
+  [ $status -eq 1 ]
+done
