@@ -149,10 +149,17 @@ static void print_report(void) {
   }
 }
 
+// Returns the exit code.
+static int finish_output(void) {
+  if (fflush(stdout) == 0 && !ferror(stdout)) return 0;
+  fputs("trial: couldn't write all of the output\n", stderr);
+  return 1;
+}
+
 int main(int argc, char **argv) {
   if (argc == 1) {
     print_report();
-    return 0;
+    return finish_output();
   }
 
   for (size_t at = 0; at < COUNT(scenarios); at++) {
@@ -160,7 +167,7 @@ int main(int argc, char **argv) {
       Score scores[QUANTITY_COUNT];
       puts("time,quantity,channel,indicated,true,faults");
       fly(&scenarios[at], true, scores);
-      return 0;
+      return finish_output();
     }
   }
 
