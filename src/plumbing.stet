@@ -127,7 +127,7 @@ const settling_seconds = 1e50
 pub fn Plumbing.settled_pressures(self, bores: [F64], around: Surroundings) -> List<F64> {
   pressures = List.filled(@volumes.size, around.outside)
   (_, changes) = @solve(bores, pressures, around, settling_seconds, tolerance: 0.0)
-  changes.map(change => around.outside + change)
+  List.filled_by(pressures.size, chamber => around.outside + changes[chamber])
 }
 
 // Correcting a conductance in full could overshoot by as much again, since a wider outlet leaves
