@@ -144,6 +144,15 @@ export fn System.set_fault(edit self, fault: Fault, severity: F64) fails Refusal
 export fn System.severity(self, fault: Fault) -> F64 fails Refusal {
   claim succeeds == @can_have(fault)
 
+  // This ties the caller's kinds of fault to the fields that the claims on steps speak of.
+  claim if succeeds {
+    identical(result, match fault.kind {
+      :ice => @condition(fault.line, fault.passage).ice
+      :blockage => @condition(fault.line, fault.passage).blockage
+      :leak => @condition(fault.line, fault.passage).leak
+    })
+  }
+
   @check_fault(fault)
   @lines[fault.line].severity(fault.passage, fault.kind)
 }
