@@ -75,12 +75,12 @@ A **line** is some **chambers**, which hold air, and some **passages**. Any numb
 | `set_heater` | Switches an opening's heater |
 | `read`, `pressure` | Read a sensor, or a chamber's pressure |
 
-Free each system, reading and refusal with its `pitot_drop_…` function. A bad number or index is refused with a message, but a `kind` or a `faces` that isn't one of the header's constants aborts the program.
+Free each system, reading and refusal with its `pitot_drop_…` function. A bad number or index is refused with a message, but a `kind` or a `faces` that isn't one of the header's constants aborts the program, unless the call is inside `pitot_TRY`.
 
 ## The model
 
-- Air is an ideal gas at the line temperature that you give. Its flow meets laminar friction and end losses. There's no turbulent friction, acoustic resonance or position error.
-- Steps are cut into implicit ticks of at most 5 ms. The trial's aircraft runs about 2,000 times as fast as real time.
+- Air is an ideal gas at the line temperature that you give. Its flow meets laminar friction and end losses. There's no acoustic resonance or position error. Nor is there turbulent friction, so a large leak at the end of a long tube gives too small an error.
+- Steps are cut into implicit ticks of at most 5 ms. The trial's aircraft runs about 1,000 times as fast as real time.
 - An opening is as warm as the outside air, plus ram warming and its heater. Below freezing it collects the cloud water that strikes it, and above freezing its ice melts at 0.005 mm/s for each kelvin. That's believable, but isn't fitted to any real probe.
 - Instruments are calibrated to the standard atmosphere, and airspeed is right above Mach 1 too.
 
@@ -101,7 +101,9 @@ These hold for every layout, in every call that returns. Each says where its pro
 ## What's only tested
 
 - The physics: against published tables, textbook lag, and the classic failures, such as an airspeed that follows altitude. Random lines are also compared with a slow explicit model, through faults, ice and changing weather, below Mach 1.
-- That healthy instruments settle on the true values, and that one long step gives what many short ones do.
+- That each sensor shows what's in the chambers that it taps.
+- That healthy instruments settle on the true values, and that a new line stays as it is in steady flight.
+- That one long step gives what many short ones do, and that after a sudden fault each chamber gains or loses just what its passages can carry.
 - That a fault that isn't listed makes no difference to a reading, and that ice stays from 0 to 1 and never grows in dry air.
 - That numbers at the ends of their ranges give finite readings.
 - The C caller, by test/hosts.sh.
