@@ -18,7 +18,7 @@ scenario         quantity  worst error  alarm (s)  wrong vote (s)  missed (s)
 healthy          altitude          0.7          0               0           0
 one-probe-iced   airspeed        113.2        164               0           0
 all-probes-iced  airspeed         78.6          0             153         153
-shared-leak      altitude        465.8        188             190           2
+shared-leak      altitude        475.9        188             190           2
 kinked-tube      altitude        170.1        138               0           0
 ```
 
@@ -79,7 +79,11 @@ Free each system, reading and refusal with its `pitot_drop_…` function. A bad 
 
 ## The model
 
-- Air is an ideal gas at the line temperature that you give. Its flow meets laminar friction and end losses. There's no acoustic resonance or position error. Nor is there turbulent friction, so a large leak at the end of a long tube gives too small an error.
+- Air is an ideal gas at the line temperature that you give. Its flow meets friction and end losses. There's no acoustic resonance or position error.
+- Friction along a tube or an opening costs f × length / bore dynamic pressures, on top of the end losses and the friction that even a hole in a thin wall has. The bore is what ice and blockage leave, and walls are taken to be smooth. The Darcy factor f goes by the Reynolds number, Re, which is density × speed × bore / viscosity:
+  - 64 / Re up to Re 2,000;
+  - 0.3164 / Re^0.25 from Re 4,000 up;
+  - between them, a straight line in Re from the one end's value to the other's.
 - Steps are cut into implicit ticks of at most 5 ms. The trial's aircraft runs about 1,000 times as fast as real time.
 - An opening is as warm as the outside air, plus ram warming and its heater. Below freezing it collects the cloud water that strikes it, and above freezing its ice melts at 0.005 mm/s for each kelvin. That's believable, but isn't fitted to any real probe.
 - Instruments are calibrated to the standard atmosphere, and airspeed is right above Mach 1 too.

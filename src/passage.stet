@@ -116,9 +116,9 @@ const end_length_in_bores = 3.0 * pi / 16.0
 
 // Returns the flow for each pascal between two pressures, in kg/(s Pa).
 //
-// The drop in pressure is `friction * speed + inertia * speed²`. Friction (Poiseuille's law) rules
-// in a long tube, where it causes lag. Inertia rules in a hole, whose flow goes by the square root
-// of the drop.
+// In laminar flow, the drop in pressure is `friction * speed + inertia * speed²`. Friction
+// (Poiseuille's law) rules in a long tube, where it causes lag. Inertia rules in a hole, whose flow
+// goes by the square root of the drop. A flow that's too fast to be laminar meets more friction.
 pub fn conductance(bore: F64, length: F64, near: F64, far: F64, temperature: F64) -> F64 {
   if bore == 0.0 { return 0.0 }
 
@@ -127,8 +127,59 @@ pub fn conductance(bore: F64, length: F64, near: F64, far: F64, temperature: F64
   inertia = end_losses * density / 2.0
   drop = (near - far).abs()
   speed_per_pascal = 2.0 / (friction + (friction * friction + 4.0 * inertia * drop).sqrt())
-  density * area(bore) * speed_per_pascal
+  laminar = density * area(bore) * speed_per_pascal
+
+  laminar_reynolds = density * speed_per_pascal * drop * bore / viscosity(temperature)
+  if laminar_reynolds <= max_laminar_reynolds or length == 0.0 { return laminar }
+  laminar * slowed_reynolds(laminar_reynolds, length / bore) / laminar_reynolds
 }
+
+const max_laminar_reynolds = 2000.0
+const min_turbulent_reynolds = 4000.0
+
+// Returns the Reynolds number of a fast flow, given the one that it would have if it stayed
+// laminar.
+//
+// This is Newton's method. A drop in pressure is counted here as its dynamic pressures times Re²,
+// a product that doesn't depend on the speed.
+fn slowed_reynolds(laminar_reynolds: F64, length_in_bores: F64) -> F64 {
+  end_friction = 64.0 * end_length_in_bores
+  drop = laminar_reynolds * (end_losses * laminar_reynolds + end_friction + 64.0 * length_in_bores)
+
+  var reynolds = laminar_reynolds
+  for _ in 0..50 {
+    (factor, slope) = friction_factor(reynolds)
+    losses = end_losses + factor * length_in_bores
+    excess = reynolds * (losses * reynolds + end_friction) - drop
+    growth = reynolds * (2.0 * losses + slope * length_in_bores * reynolds) + end_friction
+    correction = excess / growth
+    reynolds -= correction
+
+    // Each pass squares the error, so after a correction this small only rounding is left.
+    if correction.abs() < 1e-8 * reynolds { return reynolds }
+  }
+
+  panic("a fast flow is found in about ten passes at most")
+}
+
+// Returns Darcy's friction factor from Re 2,000 up, and its slope against Re.
+fn friction_factor(reynolds: F64) -> (F64, F64) {
+  if reynolds >= min_turbulent_reynolds {
+    factor = turbulent_factor(reynolds)
+    return (factor, -0.25 * factor / reynolds)
+  }
+
+  (last_laminar_factor + transition_slope * (reynolds - max_laminar_reynolds), transition_slope)
+}
+
+// A straight line joins the two laws, since a flow would never settle on a jump between them.
+const last_laminar_factor = 64.0 / max_laminar_reynolds
+
+const transition_slope = (turbulent_factor(min_turbulent_reynolds) - last_laminar_factor)
+  / (min_turbulent_reynolds - max_laminar_reynolds)
+
+// Blasius's law, for smooth walls.
+fn turbulent_factor(reynolds: F64) -> F64 { 0.3164 / reynolds.sqrt().sqrt() }
 
 fn area(bore: F64) -> F64 { pi * bore * bore / 4.0 }
 

@@ -5,6 +5,36 @@ test "a long tube follows Poiseuille's law" {
   expect (conductance(0.004, 10.0, 101_325.0, 101_324.0, 288.15) / expected).is_near(1.0, 0.002)
 }
 
+// Returns the flow at a Reynolds number and the drop that it takes, in air at 288.15 K.
+fn flow_and_drop(bore: F64, length: F64, pressure: F64, reynolds: F64, factor: F64) -> (F64, F64) {
+  density = pressure / (gas_constant * 288.15)
+  speed = reynolds * viscosity(288.15) / (density * bore)
+  losses = 1.5 + 12.0 * pi / reynolds + factor * length / bore
+  (density * area(bore) * speed, losses * density * speed * speed / 2.0)
+}
+
+test "friction goes by the Reynolds number, in both directions" {
+  (reynolds, factor) = each(
+    (1000.0, 0.064),
+    (1990.0, 0.032_160_80),
+    (2000.0, 0.032),
+    (2010.0, 0.032_038_93),
+    (3000.0, 0.035_892_60),
+    (3990.0, 0.039_746_27),
+    (4000.0, 0.039_785_19),
+    (4010.0, 0.039_760_37),
+    (10_000.0, 0.031_64),
+    (160_000.0, 0.015_82),
+  )
+  (bore, length) = each((0.002, 0.0), (0.002, 0.003), (0.004, 6.0), (0.025, 1000.0))
+  (flow, drop) = flow_and_drop(bore, length, 1e6, reynolds, factor)
+  half = each(0.5, -0.5) * drop
+  expect (drop * conductance(bore, length, 1e6 + half, 1e6 - half, 288.15) / flow).is_near(
+    1.0,
+    1e-6,
+  )
+}
+
 test "four times the drop across a hole doubles its flow" {
   gentle = 1000.0 * conductance(0.002, 0.0, 90_500.0, 89_500.0, 288.15)
   strong = 4000.0 * conductance(0.002, 0.0, 92_000.0, 88_000.0, 288.15)

@@ -47,7 +47,15 @@ fn pipe_for(passage: Passage, chamber_count: Int) -> Pipe {
   }
 }
 
-// Returns kg/s, from the root of `drop = a * speed² + b * speed`.
+fn darcy_factor(reynolds: F64) -> F64 {
+  if reynolds <= 2000.0 { return 64.0 / reynolds }
+  if reynolds >= 4000.0 { return 0.3164 / reynolds.pow(0.25) }
+  share = (reynolds - 2000.0) / 2000.0
+  (1.0 - share) * darcy_factor(2000.0) + share * darcy_factor(4000.0)
+}
+
+// Returns kg/s. A laminar speed is the root of `drop = a * speed² + b * speed`. One that's too fast
+// for that is found by halving.
 fn Pipe.flow(self, pressures: [F64], temperature: F64) -> F64 {
   bore = @bore * @open_share * (1.0 - @ice)
   if bore == 0.0 { return 0.0 }
@@ -57,7 +65,17 @@ fn Pipe.flow(self, pressures: [F64], temperature: F64) -> F64 {
   density = (pressures[@from] + pressures[@to]) / 2.0 / (287.053 * temperature)
   a = 0.75 * density
   b = 32.0 * viscosity * (@length + 0.589 * bore) / (bore * bore)
-  speed = ((b * b + 4.0 * a * drop.abs()).sqrt() - b) / (2.0 * a)
+  var speed = ((b * b + 4.0 * a * drop.abs()).sqrt() - b) / (2.0 * a)
+  if density * speed * bore / viscosity > 2000.0 {
+    var low = 0.0, high = (drop.abs() / a).sqrt()
+    for _ in 0..20 {
+      speed = (low + high) / 2.0
+      reynolds = density * speed * bore / viscosity
+      losses = 1.5 + 0.589 * 64.0 / reynolds + darcy_factor(reynolds) * @length / bore
+      if losses * density * speed * speed / 2.0 < drop.abs() { low = speed } else { high = speed }
+    }
+  }
+
   drop.sign() * density * area(bore) * speed
 }
 

@@ -1,0 +1,77 @@
+// A cracked fitting behind the panel lets cabin air rush down a long tube to the static ports.
+
+import /pitot { System }
+import /src/fault { Fault }
+import /src/flight { Flight }
+import /src/passage { LeakSite, Opening, Passage }
+import /src/samples { cruise, line_of, static_port, tube }
+import /src/sensor { Sensor, Tap }
+
+const level = Flight { ..cruise(5000.0), air_temperature: 260.0, cabin_pressure: 90_000.0 }
+const long_tube = tube(0, 1, 0.004, 6.0)
+const kink = Fault { kind: :blockage, line: 0, passage: 2 }
+const leak = Fault { kind: :leak, line: 0, passage: 3 }
+
+fn fitting(chamber: Int) -> Passage { :leak_site(LeakSite { chamber, faces: :cabin, bore: 0.003 }) }
+fn altimeter(chamber: Int) -> Sensor { :altitude(Tap { line: 0, chamber }) }
+
+fn static_line(joining: Passage = long_tube, inlet: Passage = fitting(1)) -> System {
+  var line = line_of(2, [static_port(0), static_port(0), joining, inlet])
+  line.chambers[0].volume = 5e-6
+  System.new([line], [altimeter(0), altimeter(1)], level)
+}
+
+fn after_leaking(take system: System, severity: F64, steps: Int = 1) -> System {
+  system.set_fault(leak, severity)
+  for _ in 0..steps { system.step(level, 5.0 / F64(steps)) }
+  system
+}
+
+fn expect_readings(system: System, altitudes: [F64], faults: [Fault]) {
+  for sensor, altitude in altitudes {
+    expect system.read(sensor).indicated.is_near(altitude, 2.0)
+    expect system.read(sensor).faults == faults
+  }
+}
+
+test "a large leak meets turbulent friction, whatever the steps and whichever way the tube runs" {
+  system = static_line(each(long_tube, tube(1, 0, 0.004, 6.0)))
+  (severity, altitudes) = each((0.5, [4715.0, 2695.0]), (1.0, [4404.0, 1187.0]))
+  expect_readings(after_leaking(system, severity, steps: each(1, 250)), altitudes, [leak])
+}
+
+test "a leak whose flow is between the laws gives a reading that stays" {
+  var system = after_leaking(static_line(), 0.35)
+  for _ in 0..=500 {
+    expect_readings(system, [4891.0, 4048.0], [leak])
+    system.step(level, 0.005)
+  }
+}
+
+test "a small leak's flow stays laminar" {
+  expect_readings(after_leaking(static_line(), 0.2), [4986.0, 4781.0], [leak])
+}
+
+test "a fast flow through short ports meets a little more friction" {
+  expect_readings(after_leaking(static_line(inlet: fitting(0)), 0.5), [4524.0, 4524.0], [leak])
+}
+
+test "a long opening has turbulent friction too" {
+  port = Passage.opening(Opening { chamber: 0, faces: :outside, bore: 0.004, length: 6.0 })
+  var system = System.new([line_of(1, [port, fitting(0)])], [altimeter(0)], level)
+  crack = Fault { ..leak, passage: 1 }
+  system.set_fault(crack, 0.5)
+  system.step(level, 5.0)
+  expect_readings(system, [2798.0], [crack])
+}
+
+test "friction goes by the bore that a blockage leaves" {
+  var system = static_line(tube(0, 1, 0.008, 6.0))
+  system.set_fault(kink, 0.5)
+  expect_readings(after_leaking(system, 0.5), [4715.0, 2695.0], [kink, leak])
+}
+
+test "a new line settles with turbulent friction" {
+  vent = Passage.opening(Opening { chamber: 1, faces: :cabin, bore: 0.0015, length: 0.0 })
+  expect_readings(static_line(inlet: vent), [4715.0, 2695.0], [])
+}
