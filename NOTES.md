@@ -28,6 +28,7 @@ None.
 - A part of a line that has no opening starts with outside air.
 - A tiny chamber with hundreds of wide passages may even out more slowly than their bores suggest, since flows are limited to keep rounding from emptying it.
 - Flows are solved to within 1% in each tick, so a climb sensor with almost no lag can flicker by a fraction of a percent.
+- A sudden change that starts a flow above Re 2,000 meets turbulent friction in that tick, even if the flow is slower by the tick's end.
 - Airspeed shows 0 when the pitot pressure is below the static pressure.
 - An open drain makes a healthy airspeed read slightly low, by about 0.02% in the trial's aircraft.
 - Ice stays as it is in cold, dry air, and melted ice leaves no water in the line.

@@ -105,6 +105,7 @@ These hold for every layout, in every call that returns. Each says where its pro
 ## What's only tested
 
 - The physics: against published tables, textbook lag, and the classic failures, such as an airspeed that follows altitude. Random lines are also compared with a slow explicit model, through faults, ice and changing weather, below Mach 1.
+- That friction follows the rule above, with no jump between its laws, and that a steady leak settles on one reading whatever the length of the steps. Flows below Re 2,000, and passages with no length, are compared with laminar friction alone.
 - That each sensor shows what's in the chambers that it taps.
 - That healthy instruments settle on the true values, and that a new line stays as it is in steady flight.
 - That one long step gives what many short ones do, and that after a sudden fault each chamber gains or loses just what its passages can carry.
@@ -114,4 +115,4 @@ These hold for every layout, in every call that returns. Each says where its pro
 
 ## What's checked at run time
 
-No proof says that every call returns. Indexes and sums inside the library, and that each flow is a finite number, are checked as it runs, where a bug would abort the program.
+No proof says that every call returns. Indexes and sums inside the library, and that each flow is found and is a finite number, are checked as it runs, where a bug would abort the program.

@@ -1,4 +1,5 @@
-import ./samples { static_port, tube }
+import random
+import ./samples { any_scale, static_port, tube }
 
 test "a long tube follows Poiseuille's law" {
   expected = 1.225 * pi * 0.004.powi(4) / (128.0 * 1.7894e-5 * 10.0)
@@ -33,6 +34,47 @@ test "friction goes by the Reynolds number, in both directions" {
     1.0,
     1e-6,
   )
+}
+
+// This was every passage's conductance before there was turbulent friction.
+fn always_laminar(bore: F64, length: F64, near: F64, far: F64, temperature: F64) -> F64 {
+  density = (near + far) / (2.0 * gas_constant * temperature)
+  friction = 32.0 * viscosity(temperature) * (length / bore + 3.0 * pi / 16.0) / bore
+  root = (friction * friction + 3.0 * density * (near - far).abs()).sqrt()
+  density * area(bore) * (2.0 / (friction + root))
+}
+
+test "turbulence slows each flow above Re 2,000 that has a length, and changes no other" (
+  seed: u32,
+) {
+  var rng = random.new(seed)
+  for _ in 0..1000 {
+    bore = any_scale(edit rng, 1e-6, 0.025)
+    length = if rng.below(4) == 0 { 0.0 } else { any_scale(edit rng, 1e-6, 1000.0) }
+    (near, far) = (any_scale(edit rng, 100.0, 1e7), any_scale(edit rng, 100.0, 1e7))
+    temperature = any_scale(edit rng, 150.0, 500.0)
+
+    laminar = always_laminar(bore, length, near, far, temperature)
+    reynolds = 4.0 * laminar * (near - far).abs() / (pi * bore * viscosity(temperature))
+    actual = conductance(bore, length, near, far, temperature)
+    if reynolds > 2000.0 and length > 0.0 {
+      expect 0.0 < actual < laminar
+    } else {
+      expect actual == laminar
+    }
+  }
+}
+
+// At one density, a flow grows by the drop at most, and by more than its cube root. Each sweep goes
+// from below Re 200 to above 6,000.
+test "a flow has no jump or dip where its friction changes law" {
+  (bore, length) = each((0.001, 0.003), (0.002, 0.1), (0.004, 6.0), (0.025, 1000.0))
+  flows = List.filled_by(11_000, at => {
+    drop = 1.001.pow(F64(at))
+    drop * conductance(bore, length, 1e5 + drop / 2.0, 1e5 - drop / 2.0, 290.0)
+  })
+
+  for at in 1..flows.size { expect 1.000_33 < flows[at] / flows[at - 1] <= 1.001 }
 }
 
 test "four times the drop across a hole doubles its flow" {

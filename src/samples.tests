@@ -1,5 +1,6 @@
 // Flights and parts that several files of tests use.
 
+import random
 import ./flight { Flight }
 import ./passage { LeakSite, Opening, Passage, Tube }
 import ./plumbing { Chamber, LineLayout }
@@ -49,4 +50,9 @@ pub fn cabin_fitting(chamber: Int) -> Passage {
 // Each chamber holds 100 ml.
 pub fn line_of(chamber_count: Int, passages: [Passage]) -> LineLayout {
   LineLayout { chambers: List.filled(chamber_count, Chamber { volume: 1e-4 }), passages }
+}
+
+// Each power of ten in the range is as likely as any other.
+pub fn any_scale(edit rng: random.Rng, low: F64, high: F64) -> F64 {
+  low * (high / low).pow(rng.float())
 }

@@ -7,7 +7,7 @@ import /src/fault { Fault, FaultKind }
 import /src/flight { Air, Flight }
 import /src/passage { LeakSite, Opening, Passage, Tube }
 import /src/plumbing { Chamber, LineLayout }
-import /src/samples { cabin_fitting, cruise, line_of, static_port, tube }
+import /src/samples { any_scale, cabin_fitting, cruise, line_of, static_port, tube }
 import /src/sensor { Tap }
 
 // The model's places are the chambers, and then each Air, whose volume is infinite.
@@ -193,11 +193,6 @@ fn any_flight(edit rng: random.Rng) -> Flight {
     cabin_pressure: between(edit rng, 60_000.0, 90_000.0),
     liquid_water: between(edit rng, 0.0, 0.01),
   }
-}
-
-// Each power of ten in the range is as likely as any other.
-fn any_scale(edit rng: random.Rng, low: F64, high: F64) -> F64 {
-  low * (high / low).pow(rng.float())
 }
 
 type Sizes =

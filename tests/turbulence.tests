@@ -75,3 +75,30 @@ test "a new line settles with turbulent friction" {
   vent = Passage.opening(Opening { chamber: 1, faces: :cabin, bore: 0.0015, length: 0.0 })
   expect_readings(static_line(inlet: vent), [4715.0, 2695.0], [])
 }
+
+// These altitudes are from before there was turbulent friction. The larger leak is near Re 1,900.
+test "below Re 2,000, a leak reads as it did with laminar friction alone, from its first moments" {
+  (severity, altitudes) = each(
+    (0.2, [4959.2032590, 4805.6464840, 4781.2965017]),
+    (0.28, [4920.4477598, 4617.2906610, 4562.8343091]),
+  )
+  var system = static_line()
+  system.set_fault(leak, severity)
+  for at, seconds in [0.01, 0.1, 5.0] {
+    system.step(level, seconds)
+    expect system.read(1).indicated.is_near(altitudes[at], 1e-6)
+  }
+}
+
+// The tube's flow goes from about Re 1,500 to 4,700, and so past both changes of law.
+test "a steady leak settles on one steady reading, whatever the length of the steps" {
+  severity = F64(each(25..=50)) / 100.0
+  settled = after_leaking(static_line(), severity).read(1).indicated
+  var system = after_leaking(static_line(), severity, steps: each(700, 3000))
+  for seconds in [1e-6, 1e-4, 0.005, 0.033] {
+    for _ in 0..20 {
+      system.step(level, seconds)
+      expect system.read(1).indicated.is_near(settled, 1e-6)
+    }
+  }
+}
