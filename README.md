@@ -111,7 +111,7 @@ These hold for every layout, in every call that returns. Each says where its pro
 - That one long step gives what many short ones do, and that after a sudden fault each chamber gains or loses just what its passages can carry.
 - That a fault that isn't listed makes no difference to a reading, and that ice stays from 0 to 1 and never grows in dry air.
 - That numbers at the ends of their ranges give finite readings.
-- The C caller, by test/hosts.sh.
+- The C caller, by test/hosts.sh. That includes carrying on, with `pitot_TRY`, after an unknown `kind` or `faces`.
 
 ## What's checked at run time
 

@@ -77,8 +77,62 @@ static void test_a_bad_number_is_refused_with_a_message(void) {
   pitot_drop_System(&system);
 }
 
+// Makes and frees a system of one chamber, and says how the call that made it ended.
+static pitot_TryStatus try_making(pitot_Passage passage, pitot_Sensor sensor) {
+  pitot_Chamber cavity = {.volume = 100e-6};
+  pitot_LineLayout line = {.chambers = {&cavity, 1, 0}, .passages = {&passage, 1, 0}};
+  pitot_Flight flight = cruise(5000);
+  pitot_SystemOrRefusal made;
+  pitot_TryStatus status =
+      pitot_TRY(NULL, made = pitot_System_new((pitot_LineLayoutSlice){&line, 1},
+                                              (pitot_SensorSlice){&sensor, 1}, &flight));
+  if (status == pitot_RETURNED) {
+    assert(made.kind == pitot_SystemOrRefusal_ok);
+    pitot_drop_System(&made.ok);
+  }
+  return status;
+}
+
+// Asks for the severity of a fault at the fitting, and says how the call ended.
+static pitot_TryStatus try_severity(const pitot_System *system, pitot_FaultKind kind) {
+  pitot_Fault fault = {.kind = kind, .line = MAIN_STATIC, .passage = FITTING};
+  return pitot_TRY(NULL, pitot_System_severity(system, &fault));
+}
+
+static void test_an_unknown_constant_stops_only_its_call(void) {
+  pitot_Flight flight = cruise(5000);
+  pitot_System system = aircraft_new(flight);
+  pitot_Passage port = {.kind = pitot_Passage_opening,
+                        .opening = {.faces = pitot_Air_outside, .bore = 0.002, .length = 0.003}};
+  pitot_Sensor altimeter = {.kind = pitot_Sensor_altitude};
+
+  pitot_Passage unknown_air = port, unknown_passage = port;
+  unknown_air.opening.faces = 7;
+  unknown_passage.kind = 7;
+  assert(try_making(unknown_air, altimeter) == pitot_PANICKED);
+  assert(try_making(unknown_passage, altimeter) == pitot_PANICKED);
+  assert(try_making(port, (pitot_Sensor){.kind = 7}) == pitot_PANICKED);
+  assert(try_severity(&system, 7) == pitot_PANICKED);
+
+  // With the header's constants, the same calls return.
+  assert(try_making(port, altimeter) == pitot_RETURNED);
+  assert(try_severity(&system, pitot_FaultKind_leak) == pitot_RETURNED);
+
+  // The system is healthy at once, and after more flying.
+  for (int pass = 0; pass < 2; pass++) {
+    for (int channel = 0; channel < CHANNEL_COUNT; channel++) {
+      pitot_Reading reading = aircraft_read(&system, channel, ALTITUDE);
+      assert(fabs(reading.indicated - 5000) < 1e-4 && reading.faults.size == 0);
+      pitot_drop_Reading(&reading);
+    }
+    or_exit(pitot_System_step(&system, &flight, 5));
+  }
+  pitot_drop_System(&system);
+}
+
 int main(void) {
   test_a_shared_leak_spares_the_standby();
   test_a_frozen_probe_holds_its_pressure_until_it_is_heated();
   test_a_bad_number_is_refused_with_a_message();
+  test_an_unknown_constant_stops_only_its_call();
 }
