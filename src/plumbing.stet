@@ -134,7 +134,8 @@ pub fn Plumbing.settled_pressures(self, bores: [F64], around: Surroundings) -> L
 // thinner air, which flows less.
 const share_corrected = 0.8
 
-// Each pass leaves about 0.6 of the error at worst, so this many leave only rounding.
+// Each pass leaves about two thirds of the error at worst, which is just below Re 4,000. So this
+// many leave only rounding.
 const max_passes = 100
 
 // Returns each passage's conductance over some time, and each chamber's change in pressure.
