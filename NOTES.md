@@ -4,14 +4,16 @@
 None.
 
 ## Rules that must always hold
-1. A fault never changes the reading of an instrument that isn't connected to its line.
+1. A line's fault never changes the reading of an instrument that isn't connected to that line.
 2. A completely sealed line, or a sealed part of one, keeps exactly the air that it has trapped.
-3. A reading lists every active fault that can reach it, once, and no other, even when all the sensors agree.
-4. The true values come from the flight path alone, and healthy instruments settle on them.
+3. A reading lists every active fault that can reach it, including its sensor's own, once, and no other, even when all the sensors agree.
+4. The true values come from the flight path alone, and healthy instruments settle on them, apart from the noise and rounding that they're given.
 5. The errors are the ones a pilot is taught to expect, whatever the length of the caller's steps.
 6. A call with a bad number is refused and changes nothing. No accepted call gives a reading that isn't a finite number. This rule doesn't cover a `kind` or `faces` that isn't one of the header's constants.
-7. A passage's flow has no jump where its friction changes from one law to the next, so a steady leak in steady flight settles on a steady reading, whatever the length of the caller's steps.
+7. A passage's flow has no jump where its friction changes from one law to the next, so a steady leak in steady flight settles on a steady reading, apart from a sensor's own noise and drift, whatever the length of the caller's steps.
 8. Flows below Re 2,000 give the readings that laminar friction alone gives.
+9. A sensor's settings and faults never change the air in a line, a true value, or another sensor's reading, by even one bit.
+10. The same calls give the same readings, however often the caller reads. A sample's time and noise don't depend on the length of the steps.
 
 ## Other rules
 - True values are calibrated airspeed and pressure altitude.
@@ -20,10 +22,10 @@ None.
 - A line has tens or hundreds of chambers. There's no limit, but making and reading one can take time by the square of that number.
 - A `kind` or `faces` that isn't one of the header's constants is a mistake in the calling program, and stops the call.
 - Friction along a tube or an opening goes by its Reynolds number, in both directions, as a new system settles and in steps. A passage with no length, such as a leak, has none of that friction at any speed.
-- A fault is active whenever its severity is above 0. A reading lists it as soon as it's set, though pressures only change in a step.
+- A fault is active whenever its severity isn't 0. A reading lists it as soon as it's set, though pressures only change in a step, and a sensor's own fault only shows from its next sample.
 - A fault that's cleared is no longer listed, even while the error that it left is dying away.
 - Ice and a blockage on the same opening are both listed, and each narrows what the other leaves. A blockage doesn't change how fast the ice's severity grows or falls.
-- Faults are listed by passage and then by kind, with an airspeed sensor's pitot side first.
+- Faults are listed by passage and then by kind, with an airspeed sensor's pitot side first. The sensor's own come last: bias, drift, and then stuck.
 - Sealed air keeps its mass, so its pressure follows the line's temperature.
 - A part of a line that has no opening starts with outside air.
 - A tiny chamber with hundreds of wide passages may even out more slowly than their bores suggest, since flows are limited to keep rounding from emptying it.
@@ -33,3 +35,8 @@ None.
 - An open drain makes a healthy airspeed read slightly low, by about 0.02% in the trial's aircraft.
 - Ice stays as it is in cold, dry air, and melted ice leaves no water in the line.
 - Switching a heater is refused if the opening has none.
+- A sample that's due in the middle of a step is measured at the end of the step's nearest tick. Its time and its drift are those of the moment that it was due.
+- A sample that's due up to half a microsecond after a step's end belongs to that step, so its time can be that far ahead of the steps' total.
+- Giving a sensor settings, even the same ones again, takes a sample, and starts its period and its seed's draws again. It leaves the sensor's faults as they are.
+- A new rate of drift keeps the error that has built up, and rate 0 clears it.
+- A stuck sensor keeps its value through new settings, while its sample times go on. Once it's freed, it shows that value until its next sample, which is as if it had never stuck.
