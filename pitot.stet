@@ -3,30 +3,33 @@
 
 part isolation, terms
 
-import ./src/airspeed
-import ./src/atmosphere
 import ./src/fault { Condition, Fault }
 import ./src/flight { Flight, Leg }
 import ./src/line { Line }
 import ./src/passage { Passage }
 import ./src/plumbing { LineLayout, has_no_tiny_chamber, is_valid_layout }
 import ./src/refusal { Refusal, check_index, check_range }
+import ./src/sampler { Sampler }
 import ./src/sealing { air_in }
 import ./src/sensor { Sensor, Tap }
+import ./src/stopwatch { Stopwatch }
 
 // An aircraft's lines and sensors, at one moment of a flight.
 pub type System {
   lines: List<Line>,
   sensors: List<Sensor>,
+  samplers: List<Sampler>,  // One for each sensor.
   flight: Flight,
   true_climb_rate: F64 = 0.0,
-}
+  stopwatch: Stopwatch = Stopwatch.new(),
+} where samplers.size == sensors.size
 
 // Calibrated airspeed in m/s, pressure altitude in m, or climb rate in m/s.
 pub data Reading {
-  indicated: F64,
+  indicated: F64,  // What the latest sample shows.
   true_value: F64,  // What a perfect instrument would show. A climb rate is that of the last step.
   faults: List<Fault>,  // The active faults that can reach this sensor.
+  sample_time: F64,  // When that sample was due, in seconds since the system was made.
 }
 
 // Makes a healthy system that has settled in level flight. It keeps its own copy of the layout.
@@ -73,7 +76,8 @@ export fn System.new(layouts: [LineLayout], sensors: [Sensor], flight: Flight) -
     }
   }
 
-  System { lines, sensors, flight }
+  samplers = List.filled_by(sensors.size, at => Sampler.new(sensors[at].measure(at, lines)))
+  System { lines, sensors, samplers, flight }
 }
 
 // Flies at a steady rate from the last flight to this one, in 0.000001 to 86,400 seconds.
@@ -109,6 +113,11 @@ export fn System.step(edit self, flight: Flight, seconds: F64) fails Refusal {
 
   leg = Leg.new(@flight, flight, seconds)
   for edit line in @lines { line.fly(leg) }
+  @stopwatch.add(seconds)
+  for at, edit sampler in @samplers {
+    sampler.sample(@stopwatch.seconds(), @sensors[at].measure(at, @lines))
+  }
+
   @flight = flight
   @true_climb_rate = leg.climb_rate()
 }
@@ -198,9 +207,10 @@ export fn System.read(self, sensor: Int) -> Reading fails Refusal {
 
   check_index("sensor", sensor, @sensors.size)
   Reading {
-    indicated: @indicated(sensor),
+    indicated: @sensors[sensor].indicated(@samplers[sensor].value),
     true_value: @true_value(@sensors[sensor]),
     faults: @faults_reaching(@sensors[sensor]).keys(),
+    sample_time: @samplers[sensor].time,
   }
 }
 
@@ -209,23 +219,12 @@ export fn System.pressure(self, tap: Tap) -> F64 fails Refusal {
   claim succeeds == tap.is_in(@lines)
 
   tap.check(@lines)
-  @pressure_at(tap)
+  tap.pressure(@lines)
 }
 
 fn System.check_fault(self, fault: Fault) {
   check_index("line", fault.line, @lines.size)
   @lines[fault.line].check_fault(fault.passage, fault.kind)
-}
-
-fn System.pressure_at(self, tap: Tap) -> F64 { @lines[tap.line].pressure(tap.chamber) }
-
-fn System.indicated(self, sensor: Int) -> F64 {
-  match @sensors[sensor] {
-    :airspeed(taps) =>
-      airspeed.calibrated(@pressure_at(taps.pitot_tap) - @pressure_at(taps.static_tap))
-    :altitude(tap) => atmosphere.altitude_at(@pressure_at(tap))
-    :climb_rate(climb) => @lines[climb.tap.line].climb_rate(sensor)
-  }
 }
 
 fn System.true_value(self, sensor: Sensor) -> F64 {

@@ -1,3 +1,5 @@
+import ./src/airspeed
+import ./src/atmosphere
 import ./src/flight { Air }
 import ./src/passage { LeakSite, Passage }
 import ./src/samples {

@@ -1,5 +1,7 @@
 // Sensors, and where they're connected.
 
+import ./airspeed
+import ./atmosphere
 import ./line { Line }
 import ./refusal { check_index, check_range }
 
@@ -24,6 +26,8 @@ pub fn Tap.check(self, lines: [Line]) {
   check_index("chamber", @chamber, lines[@line].air.size)
 }
 
+pub fn Tap.pressure(self, lines: [Line]) -> F64 { lines[@line].pressure(@chamber) }
+
 pub fn Sensor.taps(self) -> List<Tap> {
   match self {
     :airspeed(sensor) => [sensor.pitot_tap, sensor.static_tap]
@@ -41,4 +45,22 @@ pub fn Sensor.check(self, lines: [Line]) {
 
   for tap in @taps() { tap.check(lines) }
   if self is :climb_rate(sensor) { check_range("lag", sensor.lag, 1e-6, 3600.0) }
+}
+
+// Returns a pressure in Pa, or a climb sensor's lagged rate in m/s. `number` is this sensor's.
+pub fn Sensor.measure(self, number: Int, lines: [Line]) -> F64 {
+  match self {
+    :airspeed(sensor) => sensor.pitot_tap.pressure(lines) - sensor.static_tap.pressure(lines)
+    :altitude(tap) => tap.pressure(lines)
+    :climb_rate(sensor) => lines[sensor.tap.line].climb_rate(number)
+  }
+}
+
+// Converts a sample to what the instrument shows.
+pub fn Sensor.indicated(self, sample: F64) -> F64 {
+  match self {
+    :airspeed(_) => airspeed.calibrated(sample)
+    :altitude(_) => atmosphere.altitude_at(sample)
+    :climb_rate(_) => sample
+  }
 }
