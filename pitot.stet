@@ -9,7 +9,7 @@ import ./src/line { Line }
 import ./src/passage { Passage }
 import ./src/plumbing { LineLayout, has_no_tiny_chamber, is_valid_layout }
 import ./src/refusal { Refusal, check_index, check_range }
-import ./src/sampler { Sampler }
+import ./src/sampler { Sampler, SensorSettings }
 import ./src/sealing { air_in }
 import ./src/sensor { Sensor, Tap }
 import ./src/stopwatch { Stopwatch }
@@ -183,6 +183,14 @@ export fn System.set_heater(edit self, line: Int, passage: Int, is_on: Bool) fai
   check_index("line", line, @lines.size)
   @lines[line].check_heater(passage)
   @lines[line].set_heater(passage, is_on)
+}
+
+// Gives a sensor its settings, and has it sample at once. Its faults stay as they are.
+export fn System.configure_sensor(edit self, sensor: Int, settings: SensorSettings) fails Refusal {
+  check_index("sensor", sensor, @sensors.size)
+  settings.check()
+  measure = @sensors[sensor].measure(sensor, @lines)
+  @samplers[sensor].configure(settings, @stopwatch.seconds(), measure)
 }
 
 // Reads a sensor. The caller frees the reading.

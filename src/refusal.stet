@@ -25,6 +25,15 @@ pub fn check_range(name: Str, value: F64, low: F64, high: F64) {
   }
 }
 
+pub fn check_zero_or_range(name: Str, value: F64, low: F64, high: F64) {
+  if not (value == 0.0 or low <= value <= high) {
+    fail Refusal {
+      reason: :out_of_range,
+      message: "{name} is {value}, but must be 0, or from {low} to {high}",
+    }
+  }
+}
+
 pub fn check_index(noun: Str, index: Int, count: Int) {
   claim succeeds == (0 <= index < count)
 

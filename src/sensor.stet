@@ -56,11 +56,14 @@ pub fn Sensor.measure(self, number: Int, lines: [Line]) -> F64 {
   }
 }
 
+// A sample can be 0 Pa or less, for which there's no altitude.
+const least_altimeter_pressure = 1.0
+
 // Converts a sample to what the instrument shows.
 pub fn Sensor.indicated(self, sample: F64) -> F64 {
   match self {
     :airspeed(_) => airspeed.calibrated(sample)
-    :altitude(_) => atmosphere.altitude_at(sample)
+    :altitude(_) => atmosphere.altitude_at(max(sample, least_altimeter_pressure))
     :climb_rate(_) => sample
   }
 }

@@ -4,6 +4,8 @@
 import /pitot { System }
 import /src/flight { Flight }
 import /src/passage { LeakSite, Passage }
+import /src/refusal { Refusal }
+import /src/sampler { SensorSettings }
 import /src/samples { cruise, line_of, pitot_mouth, static_port }
 import /src/sensor { AirspeedSensor, ClimbSensor, Sensor, Tap }
 
@@ -41,4 +43,47 @@ test "a sensor samples as it's made, and at each step's end" {
   }
 
   expect_sample(system, climb, 0.0, 3.250001)
+}
+
+test "a resolution rounds the pressure at once, and isn't a fault" {
+  var system = aircraft()
+  for (sensor, resolution, shown) in [
+    (0, 100.0, 5002.8),
+    (speed, 100.0, 77.23),
+    (climb, 0.5, 0.0),
+  ] {
+    system.configure_sensor(sensor, SensorSettings { resolution })
+    expect_sample(system, sensor, shown, 0.0)
+    expect system.read(sensor).faults == []
+  }
+
+  system.step(level, 1.0)
+  expect_sample(system, 0, 5002.8, 1.0)
+  expect_sample(system, 1, 5000.0, 1.0)
+}
+
+test "an altimeter whose pressure rounds to nothing takes it as 1 Pa" {
+  var system = aircraft()
+  system.step(Flight { ..level, altitude: 30_000.0 }, 10.0)
+  system.configure_sensor(0, SensorSettings { resolution: 10_000.0 })
+  expect_sample(system, 0, 82_081.2, 10.0)
+}
+
+test "settings that are out of range are refused" {
+  for resolution in [-1.0, 0.9e-6, 10_001.0, F64.nan()] {
+    expect_refused(SensorSettings { resolution })
+  }
+}
+
+fn expect_refused(settings: SensorSettings) {
+  var system = aircraft()
+  expect system.configure_sensor(0, settings) fails Refusal { reason: :out_of_range, .. }
+}
+
+test "only a sensor that exists can have settings" {
+  var system = aircraft()
+  expect system.configure_sensor(each(-1, 4), SensorSettings {}) fails Refusal {
+    reason: :no_such_part,
+    ..,
+  }
 }
