@@ -112,14 +112,27 @@ export fn System.step(edit self, flight: Flight, seconds: F64) fails Refusal {
   }
 
   leg = Leg.new(@flight, flight, seconds)
-  for edit line in @lines { line.fly(leg) }
   @stopwatch.add(seconds)
-  for at, edit sampler in @samplers {
-    sampler.sample(@stopwatch.seconds(), @sensors[at].measure(at, @lines))
-  }
-
+  @fly(leg, @stopwatch.seconds())
   @flight = flight
   @true_climb_rate = leg.climb_rate()
+}
+
+// Flies the lines through a leg that ends at this time, and has each sensor sample on the way. A
+// sample goes to the nearest tick, since cutting a tick short for it would change the air.
+fn System.fly(edit self, leg: Leg, end: F64) {
+  dues = @samplers.map(sampler => sampler.last_due(end))
+  due_ticks = dues.map(due => due.map(it => leg.tick_nearest(end - it.time)))
+  stops = Set.of(due_ticks)
+  for tick in 0..leg.ticks {
+    for edit line in @lines { line.fly_tick(leg, tick) }
+    if not stops.has(tick) { continue }
+    for at, edit sampler in @samplers {
+      if dues[at] is some(due) and due_ticks[at] == tick {
+        sampler.sample(due, @sensors[at].measure(at, @lines))
+      }
+    }
+  }
 }
 
 // Starts, changes or clears a fault. The severity is from 0, which is healthy, to 1.
@@ -218,7 +231,7 @@ export fn System.read(self, sensor: Int) -> Reading fails Refusal {
     indicated: @sensors[sensor].indicated(@samplers[sensor].value),
     true_value: @true_value(@sensors[sensor]),
     faults: @faults_reaching(@sensors[sensor]).keys(),
-    sample_time: @samplers[sensor].time,
+    sample_time: @samplers[sensor].latest.time,
   }
 }
 

@@ -72,6 +72,11 @@ pub fn Leg.tick_seconds(self) -> F64 { @seconds / F64(@ticks) }
 
 pub fn Leg.climb_rate(self) -> F64 { (@to.altitude - @from.altitude) / @seconds }
 
+// Returns the tick whose end is nearest to a moment, which is given in seconds before the leg ends.
+pub fn Leg.tick_nearest(self, seconds_left: F64) -> Int {
+  @ticks - 1 - (seconds_left / @tick_seconds()).round().to_int_clamped(0, @ticks - 1)
+}
+
 // Returns the flight at the end of a tick. The first tick is 0.
 pub fn Leg.flight_after(self, tick: Int) -> Flight {
   share = F64(tick + 1) / F64(@ticks)

@@ -35,6 +35,13 @@ test "no tick is longer than 5 ms, however long the leg" {
   expect 0.0025 < leg.tick_seconds() <= 0.005
 }
 
+test "each moment of a leg, or just after it, has a nearest tick" {
+  (seconds_left, tick) =
+    each((2.0, 0), (1.993, 0), (1.992, 1), (0.003, 398), (0.002, 399), (0.0, 399))
+  expect Leg.new(cruise(0.0), cruise(0.0), 2.0).tick_nearest(seconds_left) == tick
+  expect Leg.new(cruise(0.0), cruise(0.0), 1e-6).tick_nearest(-0.5e-6) == 0
+}
+
 test "a leg has to take some time, and no more than a day" {
   seconds = each(0.0, -1.0, 86_401.0, F64.nan(), F64.infinity())
   expect Leg.new(cruise(0.0), cruise(0.0), seconds) fails Refusal { reason: :out_of_range, .. }

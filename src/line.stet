@@ -128,30 +128,26 @@ pub spec fn Line.differs_only_at(self, other: Line, passage: Int) -> Bool {
     }
 }
 
-pub fn Line.fly(edit self, leg: Leg) {
+// Flies one of a leg's ticks.
+pub fn Line.fly_tick(edit self, leg: Leg, tick: Int) {
+  require 0 <= tick < leg.ticks
+
   claim @has_settings_of(old self)
 
   // **Trapped air.** Any set of chambers whose ways out all stay shut keeps exactly the air it had.
   claim every part: List<Int> {
-    if (old self).stays_sealed(part, leg) { air_in(part, @air) == air_in(part, old @air) }
-  }
-
-  for tick in 0..leg.ticks {
-    invariant @has_settings_of(old self)
-    invariant every part: List<Int> {
-      if (old self).stays_sealed(part, leg) {
-        @stays_sealed(part, leg) and air_in(part, @air) == air_in(part, old @air)
-      }
+    if (old self).stays_sealed(part, leg) {
+      @stays_sealed(part, leg) and air_in(part, @air) == air_in(part, old @air)
     }
-
-    @tick(leg.flight_after(tick), leg.tick_seconds())
   }
+
+  @tick(leg.flight_after(tick), leg.tick_seconds())
 }
 
-// This is `fly` for claims, which can't call a method that edits.
+// This is a whole leg for claims, which can't call a method that edits.
 pub fn Line.flown(self, leg: Leg) -> Line {
   var line = copy self
-  line.fly(leg)
+  for tick in 0..leg.ticks { line.fly_tick(leg, tick) }
   line
 }
 

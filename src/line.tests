@@ -4,6 +4,10 @@ import ./samples {
   cabin_fitting, cruise, drain, freezing_cloud, line_of, pitot_mouth, static_port, tube,
 }
 
+fn Line.fly(edit self, leg: Leg) {
+  for tick in 0..leg.ticks { @fly_tick(leg, tick) }
+}
+
 test "a pitot line starts settled, and its drain costs it very little" {
   flight = cruise(3000.0)
   around = flight.surroundings()

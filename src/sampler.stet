@@ -5,28 +5,49 @@ import ./refusal { check_zero_or_range }
 
 // How a sensor samples. Sizes are in Pa, or in m/s for a climb sensor. All are 0 at first.
 pub data SensorSettings {
+  period: F64 = 0.0,      // From 0.001 to 3,600 s, or 0 to sample at each step's end.
   resolution: F64 = 0.0,  // From 0.000001 to 10,000, or 0 for no rounding.
 }
 
 pub fn SensorSettings.check(self) {
+  check_zero_or_range("period", @period, 0.001, 3600.0)
   check_zero_or_range("resolution", @resolution, 1e-6, 10_000.0)
 }
 
+// Which sample is due, and when. The one that's taken as the settings are given is number 0.
+pub data Due { number: Int, time: F64 }
+
 pub type Sampler {
   settings: SensorSettings = SensorSettings {},
+  configured_at: F64 = 0.0,
+  pub readonly latest: Due = Due { number: 0, time: 0.0 },
   pub readonly value: F64,  // Of the latest sample.
-  pub readonly time: F64 = 0.0,
 }
 
 pub fn Sampler.new(measure: F64) -> Sampler { Sampler { value: measure } }
 
 pub fn Sampler.configure(edit self, settings: SensorSettings, now: F64, measure: F64) {
   @settings = settings
-  @sample(now, measure)
+  @configured_at = now
+  @sample(Due { number: 0, time: now }, measure)
 }
 
-pub fn Sampler.sample(edit self, time: F64, measure: F64) {
-  @time = time
+// A sample that's due this soon after a step's end belongs to that step.
+const grace_seconds = 0.5e-6
+
+// Returns the last sample of a step that ends at this time, if the step has any. The ones before it
+// needn't be taken, since nobody could read them and no later sample depends on them.
+pub fn Sampler.last_due(self, end: F64) -> Due? {
+  if @settings.period == 0.0 { return Due { number: @latest.number + 1, time: end } }
+
+  periods = (end - @configured_at + grace_seconds) / @settings.period
+  number = periods.floor().to_int() else panic("no flight lasts for millions of years")
+  if number <= @latest.number { return none }
+  Due { number, time: @configured_at + F64(number) * @settings.period }
+}
+
+pub fn Sampler.sample(edit self, due: Due, measure: F64) {
+  @latest = due
   @value = rounded(measure, @settings.resolution)
 }
 

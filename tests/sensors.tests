@@ -69,7 +69,49 @@ test "an altimeter whose pressure rounds to nothing takes it as 1 Pa" {
   expect_sample(system, 0, 82_081.2, 10.0)
 }
 
+test "a sensor samples each period, also in the middle of a step" {
+  steps = each(1, 10, 50)
+  var system = aircraft()
+  for (sensor, period) in [(0, 0.4), (1, 0.1), (climb, 0.4)] {
+    system.configure_sensor(sensor, SensorSettings { period })
+  }
+
+  for step in 1..=steps {
+    system.step(
+      Flight { ..level, altitude: 5000.0 + 10.0 * F64(step) / F64(steps) },
+      1.0 / F64(steps),
+    )
+  }
+
+  expect_sample(system, 0, 5008.0, 0.8)
+  expect_sample(system, climb, 5.5, 0.8)
+  expect_sample(system, 1, 5010.0, 1.0)
+  expect system.read(0).true_value == 5010.0 and system.read(climb).true_value.is_near(10.0, 1e-6)
+
+  system.configure_sensor(1, SensorSettings { period: 0.4 })
+  system.step(Flight { ..level, altitude: 5015.0 }, 0.5)
+  expect_sample(system, 0, 5012.0, 1.2)
+  expect_sample(system, 1, 5014.0, 1.4)
+}
+
+test "a sample belongs to a step that ends up to half a microsecond before it's due" {
+  (seconds, time) = each((0.9999994, 0.0), (0.9999995, 1.0), (0.9999999, 1.0), (1.0, 1.0))
+  var system = aircraft()
+  system.configure_sensor(0, SensorSettings { period: 1.0 })
+  system.step(level, seconds)
+  expect system.read(0).sample_time == time
+}
+
+test "a sample that was taken early isn't taken again in the next step" {
+  var system = aircraft()
+  system.configure_sensor(0, SensorSettings { period: 1.0 })
+  system.step(level, 0.9999999)
+  system.step(Flight { ..level, altitude: 6000.0 }, 0.5)
+  expect_sample(system, 0, 5000.0, 1.0)
+}
+
 test "settings that are out of range are refused" {
+  for period in [-1.0, 0.0005, 3601.0, F64.nan()] { expect_refused(SensorSettings { period }) }
   for resolution in [-1.0, 0.9e-6, 10_001.0, F64.nan()] {
     expect_refused(SensorSettings { resolution })
   }
