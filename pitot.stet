@@ -76,7 +76,7 @@ export fn System.new(layouts: [LineLayout], sensors: [Sensor], flight: Flight) -
     }
   }
 
-  samplers = List.filled_by(sensors.size, at => Sampler.new(sensors[at].measure(at, lines)))
+  samplers = List.filled_by(sensors.size, at => Sampler.new(at, sensors[at].measure(at, lines)))
   System { lines, sensors, samplers, flight }
 }
 

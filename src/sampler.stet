@@ -1,30 +1,41 @@
 // Turns what one sensor measures into samples. Sizes are in the sensor's unit, which is Pa, or m/s
 // for a climb sensor. Times are in seconds since the system was made.
 
-import ./refusal { check_zero_or_range }
+import random
+import ./refusal { Refusal, check_range, check_zero_or_range }
 
 // How a sensor samples. Sizes are in Pa, or in m/s for a climb sensor. All are 0 at first.
 pub data SensorSettings {
   period: F64 = 0.0,      // From 0.001 to 3,600 s, or 0 to sample at each step's end.
   resolution: F64 = 0.0,  // From 0.000001 to 10,000, or 0 for no rounding.
+  noise: F64 = 0.0,       // A standard deviation, from 0 to 10,000. Any noise needs a period.
+  seed: u64 = 0,          // Sensors with equal seeds still have independent noise.
 }
 
 pub fn SensorSettings.check(self) {
   check_zero_or_range("period", @period, 0.001, 3600.0)
   check_zero_or_range("resolution", @resolution, 1e-6, 10_000.0)
+  check_range("noise", @noise, 0.0, 10_000.0)
+  if @noise > 0.0 and @period == 0.0 {
+    fail Refusal {
+      reason: :out_of_range,
+      message: "noise is {@noise}, but must be 0 if period is 0",
+    }
+  }
 }
 
 // Which sample is due, and when. The one that's taken as the settings are given is number 0.
 pub data Due { number: Int, time: F64 }
 
 pub type Sampler {
+  sensor: Int,
   settings: SensorSettings = SensorSettings {},
   configured_at: F64 = 0.0,
   pub readonly latest: Due = Due { number: 0, time: 0.0 },
   pub readonly value: F64,  // Of the latest sample.
 }
 
-pub fn Sampler.new(measure: F64) -> Sampler { Sampler { value: measure } }
+pub fn Sampler.new(sensor: Int, measure: F64) -> Sampler { Sampler { sensor, value: measure } }
 
 pub fn Sampler.configure(edit self, settings: SensorSettings, now: F64, measure: F64) {
   @settings = settings
@@ -48,7 +59,17 @@ pub fn Sampler.last_due(self, end: F64) -> Due? {
 
 pub fn Sampler.sample(edit self, due: Due, measure: F64) {
   @latest = due
-  @value = rounded(measure, @settings.resolution)
+  @value = rounded(measure + @noise(due.number), @settings.resolution)
+}
+
+// Each sample has a generator of its own, so its draw doesn't depend on which others were taken.
+fn Sampler.noise(self, number: Int) -> F64 {
+  if @settings.noise == 0.0 { return 0.0 }
+
+  var of_seed = random.new(@settings.seed)
+  var of_sensor = random.stream(of_seed.next(), @sensor)
+  var of_sample = random.stream(of_sensor.next(), number)
+  @settings.noise * of_sample.normal()
 }
 
 fn rounded(value: F64, resolution: F64) -> F64 {

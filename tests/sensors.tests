@@ -110,7 +110,79 @@ test "a sample that was taken early isn't taken again in the next step" {
   expect_sample(system, 0, 5000.0, 1.0)
 }
 
+const noisy = SensorSettings { period: 0.02, noise: 10.0, seed: 7 }
+
+fn with_noisy_altimeters(settings: SensorSettings = noisy) -> System {
+  var system = aircraft()
+  for sensor in 0..2 { system.configure_sensor(sensor, settings) }
+  system
+}
+
+fn System.shows(self, sensor: Int) -> F64 { @read(sensor).indicated }
+
+fn mean(values: [F64]) -> F64 { values.sum() / F64(values.size) }
+
+fn covariance(a: [F64], b: [F64]) -> F64 {
+  mean(List.filled_by(a.size, at => a[at] * b[at])) - mean(a) * mean(b)
+}
+
+fn correlation(a: [F64], b: [F64]) -> F64 {
+  covariance(a, b) / (covariance(a, a) * covariance(b, b)).sqrt()
+}
+
+test "noise is normal, and independent between samples and between sensors with equal seeds" {
+  var system = with_noisy_altimeters(), errors = List.filled(2, List<F64>())
+  for _ in 0..10_000 {
+    system.step(level, 0.02)
+    for sensor in 0..2 { errors[sensor].push(system.shows(sensor) - 5000.0) }
+  }
+
+  // The last two would show one sensor's draws following the other's.
+  expect correlation(errors[0], errors[1]).abs() < 0.04
+  expect correlation(errors[0][1..], errors[1][..9999]).abs() < 0.04
+  expect correlation(errors[0][..9999], errors[1][1..]).abs() < 0.04
+
+  for sensor, own in errors {
+    expect mean(own).abs() < 0.06 and 1.34 < covariance(own, own).sqrt() < 1.43
+    expect 370 <= own.count(error => error.abs() > 2.77) <= 540
+    expect correlation(own[1..], own[..9999]).abs() < 0.04
+    expect system.read(sensor).faults == []
+  }
+}
+
+test "noise depends on the seed, and not on the length of the steps" {
+  var short = with_noisy_altimeters(), long = with_noisy_altimeters()
+  var reseeded = with_noisy_altimeters(SensorSettings { ..noisy, seed: 8 })
+  for _ in 0..10_000 { short.step(level, 0.02) }
+  long.step(level, 200.0)
+  reseeded.step(level, 200.0)
+  for sensor in 0..2 {
+    expect long.shows(sensor).is_near(short.shows(sensor), 0.001)
+    expect long.read(sensor).sample_time.is_near(200.0, 1e-6)
+    expect short.read(sensor).sample_time.is_near(200.0, 1e-6)
+    expect not reseeded.shows(sensor).is_near(long.shows(sensor), 0.001)
+  }
+}
+
+test "every bit of a seed counts" {
+  other = SensorSettings { ..noisy, seed: noisy.seed ^ (u64(1) << each(0..64)) }
+  expect with_noisy_altimeters(other).shows(0) != with_noisy_altimeters().shows(0)
+}
+
+test "giving the same settings again starts the draws again" {
+  var first = with_noisy_altimeters(), again = with_noisy_altimeters()
+  again.step(level, 0.51)
+  again.configure_sensor(0, noisy)
+  for _ in 0..3 {
+    expect again.shows(0).is_near(first.shows(0), 1e-6)
+    first.step(level, 0.02)
+    again.step(level, 0.02)
+  }
+}
+
 test "settings that are out of range are refused" {
+  expect_refused(SensorSettings { noise: 10.0 })
+  for noise in [-1.0, 10_001.0, F64.nan()] { expect_refused(SensorSettings { ..noisy, noise }) }
   for period in [-1.0, 0.0005, 3601.0, F64.nan()] { expect_refused(SensorSettings { period }) }
   for resolution in [-1.0, 0.9e-6, 10_001.0, F64.nan()] {
     expect_refused(SensorSettings { resolution })
