@@ -135,7 +135,7 @@ fn System.fly(edit self, leg: Leg, end: F64) {
   }
 }
 
-// Starts, changes or clears a fault. The severity is from 0, which is healthy, to 1.
+// Starts, changes or clears a fault. A severity of 0 is healthy, and FaultKind gives the ranges.
 export fn System.set_fault(edit self, fault: Fault, severity: F64) fails Refusal {
   claim succeeds == ((old self).can_have(fault) and 0.0 <= severity <= 1.0)
   claim if fails { identical(self, old self) }
@@ -158,8 +158,12 @@ export fn System.set_fault(edit self, fault: Fault, severity: F64) fails Refusal
   }
 
   @check_fault(fault)
-  check_range("severity", severity, 0.0, 1.0)
-  @lines[fault.line].set_severity(fault.passage, fault.kind, severity)
+  if fault.kind.is_of_sensor() {
+    @samplers[fault.sensor].set_severity(fault.kind, severity)
+  } else {
+    check_range("severity", severity, 0.0, 1.0)
+    @lines[fault.line].set_severity(fault.passage, fault.kind, severity)
+  }
 }
 
 // Returns how bad a fault is now, such as how far ice has closed an opening.
@@ -172,10 +176,12 @@ export fn System.severity(self, fault: Fault) -> F64 fails Refusal {
       :ice => @condition(fault.line, fault.passage).ice
       :blockage => @condition(fault.line, fault.passage).blockage
       :leak => @condition(fault.line, fault.passage).leak
+      :bias => @samplers[fault.sensor].bias
     })
   }
 
   @check_fault(fault)
+  if fault.kind.is_of_sensor() { return @samplers[fault.sensor].severity(fault.kind) }
   @lines[fault.line].severity(fault.passage, fault.kind)
 }
 
@@ -213,7 +219,7 @@ export fn System.read(self, sensor: Int) -> Reading fails Refusal {
   // **Exact lists.** A reading lists every active fault that can reach it, once, and no other.
   claim if succeeds {
     every fault: Fault {
-      result.faults.count_of(fault) == if @reaches(fault, @sensors[sensor]) { 1 } else { 0 }
+      result.faults.count_of(fault) == if @reaches(fault, sensor) { 1 } else { 0 }
     }
   }
 
@@ -230,7 +236,7 @@ export fn System.read(self, sensor: Int) -> Reading fails Refusal {
   Reading {
     indicated: @sensors[sensor].indicated(@samplers[sensor].value),
     true_value: @true_value(@sensors[sensor]),
-    faults: @faults_reaching(@sensors[sensor]).keys(),
+    faults: @faults_reaching(sensor).keys(),
     sample_time: @samplers[sensor].latest.time,
   }
 }
@@ -244,8 +250,12 @@ export fn System.pressure(self, tap: Tap) -> F64 fails Refusal {
 }
 
 fn System.check_fault(self, fault: Fault) {
-  check_index("line", fault.line, @lines.size)
-  @lines[fault.line].check_fault(fault.passage, fault.kind)
+  if fault.kind.is_of_sensor() {
+    check_index("sensor", fault.sensor, @sensors.size)
+  } else {
+    check_index("line", fault.line, @lines.size)
+    @lines[fault.line].check_fault(fault.passage, fault.kind)
+  }
 }
 
 fn System.true_value(self, sensor: Sensor) -> F64 {
@@ -256,8 +266,13 @@ fn System.true_value(self, sensor: Sensor) -> F64 {
   }
 }
 
-spec fn System.reaches(self, fault: Fault, sensor: Sensor) -> Bool {
-  match sensor {
+spec fn System.reaches(self, fault: Fault, sensor: Int) -> Bool {
+  if fault.kind.is_of_sensor() {
+    return fault == Fault { kind: fault.kind, sensor }
+      and @samplers[sensor].severity(fault.kind) != 0.0
+  }
+
+  fault.sensor == 0 and match @sensors[sensor] {
     :airspeed(taps) => @reaches_tap(fault, taps.pitot_tap) or @reaches_tap(fault, taps.static_tap)
     :altitude(tap) => @reaches_tap(fault, tap)
     :climb_rate(climb) => @reaches_tap(fault, climb.tap)
@@ -268,13 +283,14 @@ spec fn System.reaches_tap(self, fault: Fault, tap: Tap) -> Bool {
   fault.line == tap.line and @lines[tap.line].reaches(fault, tap.chamber)
 }
 
-fn System.faults_reaching(self, sensor: Sensor) -> Set<Fault> {
+fn System.faults_reaching(self, sensor: Int) -> Set<Fault> {
   claim every fault: Fault { result.has(fault) == @reaches(fault, sensor) }
 
   var faults = Set<Fault>()
-  for tap in sensor.taps() {
+  for tap in @sensors[sensor].taps() {
     @lines[tap.line].list_faults(tap.line, tap.chamber, edit faults)
   }
 
+  @samplers[sensor].list_faults(edit faults)
   faults
 }

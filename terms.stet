@@ -34,11 +34,12 @@ spec fn System.condition(self, line: Int, passage: Int) -> Condition {
 }
 
 spec fn System.can_have(self, fault: Fault) -> Bool {
-  passage = @passage(fault.line, fault.passage) else return false
+  passage = @passage(fault.line, fault.passage)
   match fault.kind {
-    :ice => passage is :opening(_)
-    :blockage => passage is not :leak_site(_)
-    :leak => passage is :leak_site(_)
+    :ice => passage is some(:opening(_))
+    :blockage => passage is some(:opening(_) | :tube(_))
+    :leak => passage is some(:leak_site(_))
+    :bias => 0 <= fault.sensor < @sensors.size
   }
 }
 

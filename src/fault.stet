@@ -1,8 +1,9 @@
-// What can go wrong with a passage.
+// What can go wrong with a passage or a sensor.
 
 import ./passage { Passage }
 
-// A fault has a severity from 0 to 1, and is active when that's above 0.
+// A fault is active when its severity isn't 0. For the first three, which are a passage's, that's
+// from 0 to 1. The rest are a sensor's own, and are in Pa, or in m/s for a climb sensor.
 pub type FaultKind =
   // It closes that share of an opening's bore, and grows and melts by itself.
   | ice
@@ -11,8 +12,17 @@ pub type FaultKind =
   | blockage
   // It opens a leak site to that share of its bore.
   | leak
+  // A fixed error, from -100,000 to 100,000.
+  | bias
 
-pub data Fault { kind: FaultKind, line: Int, passage: Int }
+pub table FaultKind.is_of_sensor(self) -> Bool {
+  :ice or :blockage or :leak => false
+  :bias                      => true
+}
+
+// A passage's fault is named by `line` and `passage`, and a sensor's own by `sensor`. The fields
+// that don't apply are ignored in a call, and are 0 in a reading.
+pub data Fault { kind: FaultKind, line: Int = 0, passage: Int = 0, sensor: Int = 0 }
 
 pub table can_have(passage: Passage, kind: FaultKind) -> Bool {
   :opening(_)             | :ice      => true
@@ -34,6 +44,7 @@ pub fn Condition.severity(self, kind: FaultKind) -> F64 {
     :ice => @ice
     :blockage => @blockage
     :leak => @leak
+    :bias => 0.0
   }
 }
 
@@ -42,6 +53,7 @@ pub fn Condition.set_severity(edit self, kind: FaultKind, severity: F64) {
     :ice => @ice = severity
     :blockage => @blockage = severity
     :leak => @leak = severity
+    :bias => panic("only a sensor has this fault")
   }
 }
 

@@ -2,6 +2,7 @@
 // for a climb sensor. Times are in seconds since the system was made.
 
 import random
+import ./fault { Fault, FaultKind }
 import ./refusal { Refusal, check_range, check_zero_or_range }
 
 // How a sensor samples. Sizes are in Pa, or in m/s for a climb sensor. All are 0 at first.
@@ -31,6 +32,7 @@ pub type Sampler {
   sensor: Int,
   settings: SensorSettings = SensorSettings {},
   configured_at: F64 = 0.0,
+  pub readonly bias: F64 = 0.0,
   pub readonly latest: Due = Due { number: 0, time: 0.0 },
   pub readonly value: F64,  // Of the latest sample.
 }
@@ -41,6 +43,30 @@ pub fn Sampler.configure(edit self, settings: SensorSettings, now: F64, measure:
   @settings = settings
   @configured_at = now
   @sample(Due { number: 0, time: now }, measure)
+}
+
+pub fn Sampler.severity(self, kind: FaultKind) -> F64 {
+  match kind {
+    :bias => @bias
+    :ice | :blockage | :leak => 0.0
+  }
+}
+
+pub fn Sampler.set_severity(edit self, kind: FaultKind, severity: F64) {
+  match kind {
+    :bias => {
+      check_range("bias", severity, -100_000.0, 100_000.0)
+      @bias = severity
+    }
+    :ice | :blockage | :leak => panic("only a passage has this fault")
+  }
+}
+
+// Adds this sensor's own active faults.
+pub fn Sampler.list_faults(self, edit faults: Set<Fault>) {
+  for kind in FaultKind.all {
+    if @severity(kind) != 0.0 { faults.add(Fault { kind, sensor: @sensor }) }
+  }
 }
 
 // A sample that's due this soon after a step's end belongs to that step.
@@ -59,7 +85,7 @@ pub fn Sampler.last_due(self, end: F64) -> Due? {
 
 pub fn Sampler.sample(edit self, due: Due, measure: F64) {
   @latest = due
-  @value = rounded(measure + @noise(due.number), @settings.resolution)
+  @value = rounded(measure + @bias + @noise(due.number), @settings.resolution)
 }
 
 // Each sample has a generator of its own, so its draw doesn't depend on which others were taken.

@@ -175,6 +175,7 @@ fn set_fault(edit system: System, edit model: Model, fault: Fault, severity: F64
     :ice => pipe.ice = severity
     :blockage => pipe.open_share = 1.0 - severity
     :leak => pipe.open_share = severity
+    else => panic("this model has no sensors")
   }
 }
 

@@ -2,6 +2,7 @@
 // samples.
 
 import /pitot { System }
+import /src/fault { Fault }
 import /src/flight { Flight }
 import /src/passage { LeakSite, Passage }
 import /src/refusal { Refusal }
@@ -200,4 +201,53 @@ test "only a sensor that exists can have settings" {
     reason: :no_such_part,
     ..,
   }
+}
+
+fn bias(sensor: Int) -> Fault { Fault { kind: :bias, sensor } }
+
+test "a bias is listed at once by its sensor alone, and shows from the next sample" {
+  var system = aircraft()
+  for (sensor, size, shown) in [(0, 200.0, 5000.0), (speed, -500.0, 77.29), (climb, 2.0, 0.0)] {
+    system.set_fault(bias(sensor), size)
+    expect system.read(sensor).faults == [bias(sensor)] and system.severity(bias(sensor)) == size
+    expect_sample(system, sensor, shown, 0.0)
+  }
+
+  system.step(level, 1.0)
+  for sensor, shown in [4972.3, 5000.0, 71.95, 2.0] { expect_sample(system, sensor, shown, 1.0) }
+  expect system.read(1).faults == []
+
+  for sensor in [0, speed] { system.set_fault(bias(sensor), -100_000.0) }
+  system.step(level, 1.0)
+  expect_sample(system, 0, 82_081.2, 2.0)
+  expect_sample(system, speed, 0.0, 2.0)
+
+  system.set_fault(bias(0), 0.0)
+  expect system.read(0).faults == []
+  system.step(level, 1.0)
+  expect_sample(system, 0, 5000.0, 3.0)
+}
+
+test "a bias is added before rounding" {
+  var system = aircraft()
+  for (sensor, resolution, size) in [(0, 100.0, 40.0), (climb, 0.5, -0.8)] {
+    system.configure_sensor(sensor, SensorSettings { resolution })
+    system.set_fault(bias(sensor), size)
+  }
+
+  system.step(level, 1.0)
+  expect_sample(system, 0, 4988.9, 1.0)
+  expect_sample(system, climb, -1.0, 1.0)
+}
+
+const leak = Fault { kind: :leak, line: 0, passage: 1 }
+
+// An older C caller leaves `sensor` as it happens to be.
+test "the fields of a fault that don't apply are ignored" {
+  junk = each(-1, 1, 99)
+  var system = aircraft()
+  system.set_fault(Fault { ..bias(0), line: junk, passage: junk }, 5.0)
+  system.set_fault(Fault { ..leak, sensor: junk }, 0.5)
+  expect system.read(0).faults == [leak, bias(0)]
+  expect system.severity(Fault { ..leak, sensor: junk }) == 0.5
 }
