@@ -159,7 +159,7 @@ export fn System.set_fault(edit self, fault: Fault, severity: F64) fails Refusal
 
   @check_fault(fault)
   if fault.kind.is_of_sensor() {
-    @samplers[fault.sensor].set_severity(fault.kind, severity)
+    @samplers[fault.sensor].set_severity(fault.kind, severity, @stopwatch.seconds())
   } else {
     check_range("severity", severity, 0.0, 1.0)
     @lines[fault.line].set_severity(fault.passage, fault.kind, severity)
@@ -177,6 +177,7 @@ export fn System.severity(self, fault: Fault) -> F64 fails Refusal {
       :blockage => @condition(fault.line, fault.passage).blockage
       :leak => @condition(fault.line, fault.passage).leak
       :bias => @samplers[fault.sensor].bias
+      :drift => @samplers[fault.sensor].drift.rate
     })
   }
 

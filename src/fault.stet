@@ -14,10 +14,13 @@ pub type FaultKind =
   | leak
   // A fixed error, from -100,000 to 100,000.
   | bias
+  // An error that grows by -1,000 to 1,000 a second. A new rate keeps what has built up, and 0
+  // clears that too.
+  | drift
 
 pub table FaultKind.is_of_sensor(self) -> Bool {
   :ice or :blockage or :leak => false
-  :bias                      => true
+  :bias or :drift            => true
 }
 
 // A passage's fault is named by `line` and `passage`, and a sensor's own by `sensor`. The fields
@@ -44,7 +47,7 @@ pub fn Condition.severity(self, kind: FaultKind) -> F64 {
     :ice => @ice
     :blockage => @blockage
     :leak => @leak
-    :bias => 0.0
+    :bias | :drift => 0.0
   }
 }
 
@@ -53,7 +56,7 @@ pub fn Condition.set_severity(edit self, kind: FaultKind, severity: F64) {
     :ice => @ice = severity
     :blockage => @blockage = severity
     :leak => @leak = severity
-    :bias => panic("only a sensor has this fault")
+    :bias | :drift => panic("only a sensor has this fault")
   }
 }
 

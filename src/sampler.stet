@@ -28,11 +28,21 @@ pub fn SensorSettings.check(self) {
 // Which sample is due, and when. The one that's taken as the settings are given is number 0.
 pub data Due { number: Int, time: F64 }
 
+// An error that grows steadily.
+pub data Drift { rate: F64 = 0.0, since: F64 = 0.0, error_then: F64 = 0.0 }
+
+fn Drift.error_at(self, time: F64) -> F64 { @error_then + @rate * (time - @since) }
+
+fn Drift.with_rate(self, rate: F64, now: F64) -> Drift {
+  Drift { rate, since: now, error_then: if rate == 0.0 { 0.0 } else { @error_at(now) } }
+}
+
 pub type Sampler {
   sensor: Int,
   settings: SensorSettings = SensorSettings {},
   configured_at: F64 = 0.0,
   pub readonly bias: F64 = 0.0,
+  pub readonly drift: Drift = Drift {},
   pub readonly latest: Due = Due { number: 0, time: 0.0 },
   pub readonly value: F64,  // Of the latest sample.
 }
@@ -48,15 +58,20 @@ pub fn Sampler.configure(edit self, settings: SensorSettings, now: F64, measure:
 pub fn Sampler.severity(self, kind: FaultKind) -> F64 {
   match kind {
     :bias => @bias
+    :drift => @drift.rate
     :ice | :blockage | :leak => 0.0
   }
 }
 
-pub fn Sampler.set_severity(edit self, kind: FaultKind, severity: F64) {
+pub fn Sampler.set_severity(edit self, kind: FaultKind, severity: F64, now: F64) {
   match kind {
     :bias => {
       check_range("bias", severity, -100_000.0, 100_000.0)
       @bias = severity
+    }
+    :drift => {
+      check_range("drift", severity, -1000.0, 1000.0)
+      @drift = @drift.with_rate(severity, now)
     }
     :ice | :blockage | :leak => panic("only a passage has this fault")
   }
@@ -85,7 +100,8 @@ pub fn Sampler.last_due(self, end: F64) -> Due? {
 
 pub fn Sampler.sample(edit self, due: Due, measure: F64) {
   @latest = due
-  @value = rounded(measure + @bias + @noise(due.number), @settings.resolution)
+  error = @bias + @drift.error_at(due.time) + @noise(due.number)
+  @value = rounded(measure + error, @settings.resolution)
 }
 
 // Each sample has a generator of its own, so its draw doesn't depend on which others were taken.

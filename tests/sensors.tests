@@ -240,6 +240,42 @@ test "a bias is added before rounding" {
   expect_sample(system, climb, -1.0, 1.0)
 }
 
+fn drift(sensor: Int) -> Fault { Fault { kind: :drift, sensor } }
+
+test "a drift builds up through a change of rate, until it's cleared" {
+  var system = aircraft()
+  system.configure_sensor(1, SensorSettings { period: 4.0 })
+  for sensor in 0..2 { system.set_fault(drift(sensor), 20.0) }
+  system.step(level, 10.0)
+  expect_sample(system, 0, 4972.3, 10.0)
+  expect_sample(system, 1, 4977.9, 8.0)
+
+  system.set_fault(drift(0), -10.0)
+  system.step(level, 5.0)
+  expect_sample(system, 0, 4979.2, 15.0)
+  expect system.read(0).faults == [drift(0)] and system.severity(drift(0)) == -10.0
+
+  system.set_fault(drift(0), 0.0)
+  expect system.read(0).faults == []
+  expect_sample(system, 0, 4979.2, 15.0)
+
+  system.step(level, 1.0)
+  expect_sample(system, 0, 5000.0, 16.0)
+  expect_sample(system, 1, 4955.8, 16.0)
+}
+
+test "a drift grows from when it's set, and goes on through new settings" {
+  var system = aircraft()
+  system.configure_sensor(climb, SensorSettings { period: 4.0 })
+  system.step(level, 3.0)
+  system.set_fault(drift(climb), 0.5)
+  system.step(level, 3.0)
+  expect_sample(system, climb, 0.5, 4.0)
+
+  system.configure_sensor(climb, SensorSettings {})
+  expect_sample(system, climb, 1.5, 6.0)
+}
+
 const leak = Fault { kind: :leak, line: 0, passage: 1 }
 
 // An older C caller leaves `sensor` as it happens to be.
