@@ -178,6 +178,7 @@ export fn System.severity(self, fault: Fault) -> F64 fails Refusal {
       :leak => @condition(fault.line, fault.passage).leak
       :bias => @samplers[fault.sensor].bias
       :drift => @samplers[fault.sensor].drift.rate
+      :stuck => if @samplers[fault.sensor].is_stuck { 1.0 } else { 0.0 }
     })
   }
 

@@ -39,7 +39,7 @@ spec fn System.can_have(self, fault: Fault) -> Bool {
     :ice => passage is some(:opening(_))
     :blockage => passage is some(:opening(_) | :tube(_))
     :leak => passage is some(:leak_site(_))
-    :bias | :drift => 0 <= fault.sensor < @sensors.size
+    :bias | :drift | :stuck => 0 <= fault.sensor < @sensors.size
   }
 }
 

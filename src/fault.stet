@@ -17,10 +17,12 @@ pub type FaultKind =
   // An error that grows by -1,000 to 1,000 a second. A new rate keeps what has built up, and 0
   // clears that too.
   | drift
+  // At 1, the sensor keeps showing what it showed as it stuck. At 0 it's free.
+  | stuck
 
 pub table FaultKind.is_of_sensor(self) -> Bool {
   :ice or :blockage or :leak => false
-  :bias or :drift            => true
+  :bias or :drift or :stuck  => true
 }
 
 // A passage's fault is named by `line` and `passage`, and a sensor's own by `sensor`. The fields
@@ -47,7 +49,7 @@ pub fn Condition.severity(self, kind: FaultKind) -> F64 {
     :ice => @ice
     :blockage => @blockage
     :leak => @leak
-    :bias | :drift => 0.0
+    :bias | :drift | :stuck => 0.0
   }
 }
 
@@ -56,7 +58,7 @@ pub fn Condition.set_severity(edit self, kind: FaultKind, severity: F64) {
     :ice => @ice = severity
     :blockage => @blockage = severity
     :leak => @leak = severity
-    :bias | :drift => panic("only a sensor has this fault")
+    :bias | :drift | :stuck => panic("only a sensor has this fault")
   }
 }
 

@@ -43,8 +43,9 @@ pub type Sampler {
   configured_at: F64 = 0.0,
   pub readonly bias: F64 = 0.0,
   pub readonly drift: Drift = Drift {},
+  pub readonly is_stuck: Bool = false,
   pub readonly latest: Due = Due { number: 0, time: 0.0 },
-  pub readonly value: F64,  // Of the latest sample.
+  pub readonly value: F64,  // Of the latest sample that it took while it wasn't stuck.
 }
 
 pub fn Sampler.new(sensor: Int, measure: F64) -> Sampler { Sampler { sensor, value: measure } }
@@ -59,6 +60,7 @@ pub fn Sampler.severity(self, kind: FaultKind) -> F64 {
   match kind {
     :bias => @bias
     :drift => @drift.rate
+    :stuck => if @is_stuck { 1.0 } else { 0.0 }
     :ice | :blockage | :leak => 0.0
   }
 }
@@ -72,6 +74,13 @@ pub fn Sampler.set_severity(edit self, kind: FaultKind, severity: F64, now: F64)
     :drift => {
       check_range("drift", severity, -1000.0, 1000.0)
       @drift = @drift.with_rate(severity, now)
+    }
+    :stuck => {
+      if severity != 0.0 and severity != 1.0 {
+        fail Refusal { reason: :out_of_range, message: "stuck is {severity}, but must be 0 or 1" }
+      }
+
+      @is_stuck = severity == 1.0
     }
     :ice | :blockage | :leak => panic("only a passage has this fault")
   }
@@ -100,6 +109,8 @@ pub fn Sampler.last_due(self, end: F64) -> Due? {
 
 pub fn Sampler.sample(edit self, due: Due, measure: F64) {
   @latest = due
+  if @is_stuck { return }
+
   error = @bias + @drift.error_at(due.time) + @noise(due.number)
   @value = rounded(measure + error, @settings.resolution)
 }

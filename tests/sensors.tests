@@ -287,3 +287,72 @@ test "the fields of a fault that don't apply are ignored" {
   expect system.read(0).faults == [leak, bias(0)]
   expect system.severity(Fault { ..leak, sensor: junk }) == 0.5
 }
+
+fn stuck(sensor: Int) -> Fault { Fault { kind: :stuck, sensor } }
+
+test "a stuck sensor hides its other faults' errors, but still lists them" {
+  var system = aircraft()
+  for (fault, severity) in [(stuck(0), 1.0), (bias(0), 200.0), (leak, 0.2)] {
+    system.set_fault(fault, severity)
+  }
+
+  system.step(level, 5.0)
+  expect_sample(system, 0, 5000.0, 5.0)
+  expect_sample(system, 1, 4944.8, 5.0)
+  expect system.read(0).faults == [leak, bias(0), stuck(0)] and system.read(1).faults == [leak]
+  expect system.severity(stuck(0)) == 1.0
+
+  system.set_fault(stuck(0), 0.0)
+  expect system.read(0).faults == [leak, bias(0)] and system.severity(stuck(0)) == 0.0
+  expect_sample(system, 0, 5000.0, 5.0)
+
+  system.step(level, 1.0)
+  expect_sample(system, 0, 4917.3, 6.0)
+}
+
+test "a stuck sensor keeps its value through new settings, which give it new sample times" {
+  var system = with_noisy_altimeters()
+  shown = system.shows(1)
+  for fault in [stuck(1), drift(1), bias(1)] { system.set_fault(fault, 1.0) }
+  system.step(level, 1.0)
+  system.configure_sensor(1, SensorSettings { period: 0.3, resolution: 1000.0 })
+  system.step(level, 1.0)
+  expect system.shows(1) == shown and system.read(1).sample_time.is_near(1.9, 1e-6)
+  expect system.read(1).faults == [bias(1), drift(1), stuck(1)]
+}
+
+test "a sealed line still jitters, and a stuck sensor doesn't" {
+  var spared = with_noisy_altimeters()
+  spared.set_fault(Fault { kind: :blockage, line: 0, passage: 0 }, 1.0)
+  var faulty = copy spared, held = 0.0
+  for step in 1..=250 {
+    last = faulty.shows(1)
+    spared.step(level, 0.02)
+    faulty.step(level, 0.02)
+
+    expect faulty.shows(0) == if 50 < step <= 150 { held } else { spared.shows(0) }
+    expect faulty.shows(1) != last
+    for sensor in 1..4 { expect faulty.read(sensor) == spared.read(sensor) }
+    for tap in [static_tap, pitot_tap] { expect faulty.pressure(tap) == spared.pressure(tap) }
+
+    if step == 50 {
+      held = faulty.shows(0)
+      faulty.set_fault(stuck(0), 1.0)
+    }
+
+    if step == 150 { faulty.set_fault(stuck(0), 0.0) }
+  }
+}
+
+test "a sensor's fault is refused if its size is out of range, or there's no such sensor" {
+  (fault, too_much) =
+    each((bias(0), 100_001.0), (drift(0), 1001.0), (stuck(0), 2.0), (stuck(0), 0.5))
+  var system = aircraft()
+  for severity in [too_much, -too_much, F64.nan()] {
+    expect system.set_fault(fault, severity) fails Refusal { reason: :out_of_range, .. }
+  }
+
+  stray = Fault { ..fault, sensor: each(-1, 4) }
+  expect system.set_fault(stray, 1.0) fails Refusal { reason: :no_such_part, .. }
+  expect system.severity(stray) fails Refusal { reason: :no_such_part, .. }
+}
