@@ -10,12 +10,12 @@ import /src/sampler { SensorSettings }
 import /src/samples { cruise, line_of, pitot_mouth, static_port }
 import /src/sensor { AirspeedSensor, ClimbSensor, Sensor, Tap }
 
-const level = Flight { ..cruise(5000.0), air_temperature: 260.0, cabin_pressure: 90_000.0 }
-const static_tap = Tap { line: 0, chamber: 0 }
-const pitot_tap = Tap { line: 1, chamber: 0 }
+pub const level = Flight { ..cruise(5000.0), air_temperature: 260.0, cabin_pressure: 90_000.0 }
+pub const static_tap = Tap { line: 0, chamber: 0 }
+pub const pitot_tap = Tap { line: 1, chamber: 0 }
 
-const speed = 2
-const climb = 3
+pub const speed = 2
+pub const climb = 3
 
 const panel: [Sensor; 4] = [
   :altitude(static_tap),
@@ -24,7 +24,7 @@ const panel: [Sensor; 4] = [
   :climb_rate(ClimbSensor { tap: static_tap, lag: 1.0 }),
 ]
 
-fn aircraft() -> System {
+pub fn aircraft() -> System {
   fitting = Passage.leak_site(LeakSite { chamber: 0, faces: :cabin, bore: 0.003 })
   System.new([line_of(1, [static_port(0), fitting]), line_of(1, [pitot_mouth(0)])], panel, level)
 }
@@ -276,7 +276,7 @@ test "a drift grows from when it's set, and goes on through new settings" {
   expect_sample(system, climb, 1.5, 6.0)
 }
 
-const leak = Fault { kind: :leak, line: 0, passage: 1 }
+pub const leak = Fault { kind: :leak, line: 0, passage: 1 }
 
 // An older C caller leaves `sensor` as it happens to be.
 test "the fields of a fault that don't apply are ignored" {
