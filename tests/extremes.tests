@@ -6,6 +6,7 @@ import /src/fault { Fault, FaultKind, can_have }
 import /src/flight { Air, Flight }
 import /src/passage { LeakSite, Opening, Passage }
 import /src/plumbing { Chamber, LineLayout }
+import /src/sampler { SensorSettings }
 import /src/samples { cruise, line_of, tube }
 import /src/sensor { AirspeedSensor, ClimbSensor, Sensor, Tap }
 
@@ -252,6 +253,57 @@ test "no fault changes a true value" (seed: u32) {
   faulty.step(flight, 0.01)
   for sensor in 0..3 {
     expect faulty.read(sensor).true_value == spared.read(sensor).true_value
+  }
+}
+
+fn any_settings(edit rng: random.Rng) -> SensorSettings {
+  period = pick(edit rng, [0.0, 0.001, 0.0073, 3600.0])
+  SensorSettings {
+    period,
+    resolution: pick(edit rng, [0.0, 1e-6, 10_000.0]),
+    noise: if period == 0.0 { 0.0 } else { pick(edit rng, [0.0, 1e-300, 10_000.0]) },
+    seed: pick(edit rng, [0, u64.max_value()]),
+  }
+}
+
+// Gives a sensor new settings, or sets or clears one of its faults.
+fn change_sensor(edit rng: random.Rng, edit system: System, sensor: Int) {
+  share = pick(edit rng, [-1.0, 0.0, 1e-300, 1.0])
+  match rng.below(4) {
+    0 => system.set_fault(Fault { kind: :bias, sensor }, share * 100_000.0)
+    1 => system.set_fault(Fault { kind: :drift, sensor }, share * 1000.0)
+    2 => system.set_fault(Fault { kind: :stuck, sensor }, F64(rng.below(2)))
+    else => system.configure_sensor(sensor, any_settings(edit rng))
+  }
+}
+
+test "a sensor's settings and faults leave its reading finite, and change nothing else" (
+  seed: u32,
+) {
+  var rng = random.new(seed)
+  layout = any_layout(edit rng)
+  var spared = System.new([layout], sensors_at(0) + sensors_at(0), any_flight(edit rng))
+  for sensor in 0..6 { spared.configure_sensor(sensor, any_settings(edit rng)) }
+  set_any_fault(edit rng, edit spared, layout.passages)
+
+  var changed = copy spared
+  odd_one = rng.below(6)
+  for _ in 0..30 {
+    change_sensor(edit rng, edit changed, odd_one)
+    (flight, seconds) = (any_flight(edit rng), pick(edit rng, [1e-6, 0.005, 0.023]))
+    spared.step(flight, seconds)
+    changed.step(flight, seconds)
+
+    expect changed.read(odd_one).indicated.is_finite()
+    expect changed.read(odd_one).true_value == spared.read(odd_one).true_value
+    for sensor in 0..6 {
+      expect sensor == odd_one or changed.read(sensor) == spared.read(sensor)
+    }
+
+    for chamber in 0..chamber_count {
+      tap = Tap { line: 0, chamber }
+      expect changed.pressure(tap) == spared.pressure(tap)
+    }
   }
 }
 

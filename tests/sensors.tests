@@ -1,13 +1,14 @@
 // Two altimeters, an airspeed sensor and a climb sensor share a static line, and each has its own
 // samples.
 
+import random
 import /pitot { System }
 import /src/fault { Fault }
 import /src/flight { Flight }
 import /src/passage { LeakSite, Passage }
 import /src/refusal { Refusal }
 import /src/sampler { SensorSettings }
-import /src/samples { cruise, line_of, pitot_mouth, static_port }
+import /src/samples { any_scale, cruise, line_of, pitot_mouth, static_port }
 import /src/sensor { AirspeedSensor, ClimbSensor, Sensor, Tap }
 
 pub const level = Flight { ..cruise(5000.0), air_temperature: 260.0, cabin_pressure: 90_000.0 }
@@ -355,4 +356,24 @@ test "a sensor's fault is refused if its size is out of range, or there's no suc
   stray = Fault { ..fault, sensor: each(-1, 4) }
   expect system.set_fault(stray, 1.0) fails Refusal { reason: :no_such_part, .. }
   expect system.severity(stray) fails Refusal { reason: :no_such_part, .. }
+}
+
+// The line is sealed, so that the climb sensor shows its noise and its drift alone.
+test "a sample's time and noise don't depend on the steps, or on how often it's read" (seed: u32) {
+  var rng = random.new(seed), long = aircraft()
+  long.set_fault(Fault { kind: :blockage, line: 0, passage: 0 }, 1.0)
+  long.set_fault(drift(climb), 1.0)
+  long.configure_sensor(climb, SensorSettings { ..noisy, period: any_scale(edit rng, 0.001, 1.0) })
+
+  var read = copy long, unread = copy long, total = 0.0
+  for _ in 0..30 {
+    seconds = any_scale(edit rng, 1e-6, 0.3)
+    read.step(level, seconds)
+    unread.step(level, seconds)
+    expect read.read(climb) == read.read(climb)
+    total += seconds
+  }
+
+  long.step(level, total)
+  expect read.read(climb) == unread.read(climb) and read.read(climb) == long.read(climb)
 }
