@@ -77,6 +77,124 @@ static void test_a_bad_number_is_refused_with_a_message(void) {
   pitot_drop_System(&system);
 }
 
+// Two altimeters, an airspeed sensor and a climb sensor, each with noise and a period.
+enum { NOISY_SENSORS = 4 };
+static const pitot_SensorSettings noisy = {.period = 0.02, .noise = 10, .seed = 7};
+
+static pitot_System noisy_system(void) {
+  pitot_Chamber cavity = {.volume = 100e-6};
+  pitot_Passage static_passages[] = {
+      {.kind = pitot_Passage_opening,
+       .opening = {.faces = pitot_Air_outside, .bore = 0.002, .length = 0.003}},
+      {.kind = pitot_Passage_leak_site, .leak_site = {.faces = pitot_Air_cabin, .bore = 0.003}},
+  };
+  pitot_Passage mouth = {.kind = pitot_Passage_opening,
+                         .opening = {.faces = pitot_Air_oncoming, .bore = 0.005, .length = 0.02}};
+  pitot_LineLayout lines[] = {{.chambers = {&cavity, 1, 0}, .passages = {static_passages, 2, 0}},
+                              {.chambers = {&cavity, 1, 0}, .passages = {&mouth, 1, 0}}};
+  pitot_Sensor sensors[NOISY_SENSORS] = {
+      {.kind = pitot_Sensor_altitude},
+      {.kind = pitot_Sensor_altitude},
+      {.kind = pitot_Sensor_airspeed, .airspeed = {.pitot_tap = {.line = 1}}},
+      {.kind = pitot_Sensor_climb_rate, .climb_rate = {.lag = 1}},
+  };
+
+  pitot_Flight flight = cruise(5000);
+  pitot_SystemOrRefusal made = pitot_System_new(
+      (pitot_LineLayoutSlice){lines, COUNT(lines)}, (pitot_SensorSlice){sensors, COUNT(sensors)}, &flight);
+  assert(made.kind == pitot_SystemOrRefusal_ok);
+  for (int sensor = 0; sensor < NOISY_SENSORS; sensor++) {
+    or_exit(pitot_System_configure_sensor(&made.ok, sensor, &noisy));
+  }
+  return made.ok;
+}
+
+static pitot_Reading reading_of(const pitot_System *system, int sensor) {
+  pitot_ReadingOrRefusal read = pitot_System_read(system, sensor);
+  assert(read.kind == pitot_ReadingOrRefusal_ok);
+  return read.ok;
+}
+
+static void test_a_stuck_sensor_holds_its_value_and_lists_its_faults(void) {
+  pitot_System system = noisy_system();
+  pitot_Reading first = reading_of(&system, 1);
+  pitot_Fault faults[] = {{.kind = pitot_FaultKind_leak, .line = 0, .passage = 1},
+                          {.kind = pitot_FaultKind_bias, .sensor = 1},
+                          {.kind = pitot_FaultKind_drift, .sensor = 1},
+                          {.kind = pitot_FaultKind_stuck, .sensor = 1}};
+  double severities[] = {0.2, 200, -20, 1};
+  for (int at = 3; at >= 0; at--) {
+    or_exit(pitot_System_set_fault(&system, &faults[at], severities[at]));
+  }
+  pitot_Flight flight = cruise(5000);
+  or_exit(pitot_System_step(&system, &flight, 5.01));
+
+  pitot_Reading later = reading_of(&system, 1);
+  assert(later.indicated == first.indicated && fabs(later.sample_time - 5) < 1e-6);
+  assert(later.faults.size == COUNT(faults));
+  for (size_t at = 0; at < COUNT(faults); at++) {
+    const pitot_Fault *listed = &later.faults.data[at];
+    assert(listed->kind == faults[at].kind && listed->sensor == faults[at].sensor);
+    pitot_F64OrRefusal severity = pitot_System_severity(&system, listed);
+    assert(severity.kind == pitot_F64OrRefusal_ok && severity.ok == severities[at]);
+  }
+  pitot_drop_Reading(&first);
+  pitot_drop_Reading(&later);
+  pitot_drop_System(&system);
+}
+
+static void expect_refusal(pitot_NothingOrRefusal result, const char *expected) {
+  assert(result.kind == pitot_NothingOrRefusal_failed);
+  pitot_Text message = result.failed.message;
+  assert(message.size == strlen(expected) && memcmp(message.data, expected, message.size) == 0);
+  pitot_drop_Refusal(&result.failed);
+}
+
+static void make_bad_calls(pitot_System *system) {
+  static const struct {
+    int sensor;
+    pitot_SensorSettings settings;
+    const char *message;
+  } bad_settings[] = {
+      {0, {.noise = 10}, "noise is 10, but must be 0 if period is 0"},
+      {0, {.period = 0.0005}, "period is 0.0005, but must be 0, or from 0.001 to 3600"},
+      {0, {.resolution = -1}, "resolution is -1, but must be 0, or from 0.000001 to 10000"},
+      {0, {.period = 1, .noise = NAN}, "noise is NaN, but must be from 0 to 10000"},
+      {4, {.period = 1}, "there is no sensor 4"},
+  };
+  for (size_t at = 0; at < COUNT(bad_settings); at++) {
+    expect_refusal(
+        pitot_System_configure_sensor(system, bad_settings[at].sensor, &bad_settings[at].settings),
+        bad_settings[at].message);
+  }
+
+  pitot_Fault bias = {.kind = pitot_FaultKind_bias}, drift = {.kind = pitot_FaultKind_drift};
+  pitot_Fault stuck = {.kind = pitot_FaultKind_stuck, .sensor = -1};
+  expect_refusal(pitot_System_set_fault(system, &bias, 100001),
+                 "bias is 100001, but must be from -100000 to 100000");
+  expect_refusal(pitot_System_set_fault(system, &drift, -1001),
+                 "drift is -1001, but must be from -1000 to 1000");
+  expect_refusal(pitot_System_set_fault(system, &stuck, 1), "there is no sensor -1");
+}
+
+static void test_a_refusal_leaves_every_reading_and_later_sample(void) {
+  pitot_System spared = noisy_system(), refused = noisy_system();
+  pitot_Flight flight = cruise(5000);
+  for (int step = 0; step < 10; step++) {
+    make_bad_calls(&refused);
+    for (int sensor = 0; sensor < NOISY_SENSORS; sensor++) {
+      pitot_Reading a = reading_of(&spared, sensor), b = reading_of(&refused, sensor);
+      assert(a.indicated == b.indicated && a.sample_time == b.sample_time && b.faults.size == 0);
+      pitot_drop_Reading(&a);
+      pitot_drop_Reading(&b);
+    }
+    or_exit(pitot_System_step(&spared, &flight, 0.013));
+    or_exit(pitot_System_step(&refused, &flight, 0.013));
+  }
+  pitot_drop_System(&spared);
+  pitot_drop_System(&refused);
+}
+
 // Makes and frees a system of one chamber, and says how the call that made it ended.
 static pitot_TryStatus try_making(pitot_Passage passage, pitot_Sensor sensor) {
   pitot_Chamber cavity = {.volume = 100e-6};
@@ -134,5 +252,7 @@ int main(void) {
   test_a_shared_leak_spares_the_standby();
   test_a_frozen_probe_holds_its_pressure_until_it_is_heated();
   test_a_bad_number_is_refused_with_a_message();
+  test_a_stuck_sensor_holds_its_value_and_lists_its_faults();
+  test_a_refusal_leaves_every_reading_and_later_sample();
   test_an_unknown_constant_stops_only_its_call();
 }
