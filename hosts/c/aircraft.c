@@ -72,8 +72,23 @@ pitot_System aircraft_new(pitot_Flight flight) {
   return made.ok;
 }
 
+// Gives every sensor a believable period, resolution and noise. At 4,000 m, 8 Pa is about a meter.
+void aircraft_add_noise(pitot_System *system) {
+  static const pitot_SensorSettings settings[QUANTITY_COUNT] = {
+      [AIRSPEED] = {.period = 0.025, .resolution = 1, .noise = 5, .seed = 1},
+      [ALTITUDE] = {.period = 0.05, .resolution = 1, .noise = 3, .seed = 1},
+      [CLIMB_RATE] = {.period = 0.1, .resolution = 0.02, .noise = 0.05, .seed = 1},
+  };
+  for (int channel = 0; channel < CHANNEL_COUNT; channel++) {
+    for (int quantity = 0; quantity < QUANTITY_COUNT; quantity++) {
+      int sensor = aircraft_sensor(channel, quantity);
+      or_exit(pitot_System_configure_sensor(system, sensor, &settings[quantity]));
+    }
+  }
+}
+
 pitot_Reading aircraft_read(const pitot_System *system, int channel, int quantity) {
-  pitot_ReadingOrRefusal read = pitot_System_read(system, channel * QUANTITY_COUNT + quantity);
+  pitot_ReadingOrRefusal read = pitot_System_read(system, aircraft_sensor(channel, quantity));
   if (read.kind == pitot_ReadingOrRefusal_failed) exit_with(read.failed);
   return read.ok;
 }

@@ -16,8 +16,13 @@ enum { LEFT_PORT, RIGHT_PORT, STATIC_TUBE, FITTING, RIGHT_TUBE };
 enum { LEFT, RIGHT, STANDBY, CHANNEL_COUNT };
 enum { AIRSPEED, ALTITUDE, CLIMB_RATE, QUANTITY_COUNT };
 
+static inline int aircraft_sensor(int channel, int quantity) {
+  return channel * QUANTITY_COUNT + quantity;
+}
+
 // These end the program with the library's message if it refuses the call.
 pitot_System aircraft_new(pitot_Flight flight);
+void aircraft_add_noise(pitot_System *system);
 pitot_Reading aircraft_read(const pitot_System *system, int channel, int quantity);
 void or_exit(pitot_NothingOrRefusal result);
 

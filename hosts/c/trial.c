@@ -10,6 +10,7 @@ enum { STEPS_PER_SECOND = 50 };
 
 // The flight's timetable, in seconds.
 enum { CLIMB_START = 20, TROUBLE_START = 30, CLIMB_END = 200, TROUBLE_END = 220, FLIGHT_END = 300 };
+enum { BEFORE_THE_CLIMB = 10 };
 
 static pitot_Flight flight_at(double time) {
   double progress = fmin(fmax((time - CLIMB_START) / (CLIMB_END - CLIMB_START), 0), 1);
@@ -52,65 +53,105 @@ static void one_tube_kinked(pitot_System *system, bool is_on) {
   or_exit(pitot_System_set_fault(system, &kink, is_on ? 0.75 : 0));
 }
 
+static void one_altimeter_drifting(pitot_System *system, bool is_on) {
+  pitot_Fault drift = {.kind = pitot_FaultKind_drift, .sensor = aircraft_sensor(LEFT, ALTITUDE)};
+  or_exit(pitot_System_set_fault(system, &drift, is_on ? 5 : 0));
+}
+
+static void one_altimeter_stuck(pitot_System *system, bool is_on) {
+  pitot_Fault stuck = {.kind = pitot_FaultKind_stuck, .sensor = aircraft_sensor(LEFT, ALTITUDE)};
+  or_exit(pitot_System_set_fault(system, &stuck, is_on));
+}
+
 typedef struct {
   const char *name;
   void (*set_trouble)(pitot_System *system, bool is_on);
+  int trouble_start;
+  bool is_noisy;
 } Scenario;
 
 static const Scenario scenarios[] = {
-    {"healthy", no_trouble},
-    {"one-probe-iced", one_probe_unheated},
-    {"all-probes-iced", all_probes_frozen},
-    {"shared-leak", shared_line_leaking},
-    {"kinked-tube", one_tube_kinked},
+    {"healthy", no_trouble, TROUBLE_START, .is_noisy = false},
+    {"one-probe-iced", one_probe_unheated, TROUBLE_START, .is_noisy = false},
+    {"all-probes-iced", all_probes_frozen, TROUBLE_START, .is_noisy = false},
+    {"shared-leak", shared_line_leaking, TROUBLE_START, .is_noisy = false},
+    {"kinked-tube", one_tube_kinked, TROUBLE_START, .is_noisy = false},
+    {"noisy-healthy", no_trouble, TROUBLE_START, .is_noisy = true},
+    {"altimeter-drifts", one_altimeter_drifting, TROUBLE_START, .is_noisy = true},
+    {"altimeter-sticks", one_altimeter_stuck, BEFORE_THE_CLIMB, .is_noisy = true},
 };
 
 static const char *const quantity_names[] = {"airspeed", "altitude", "climb"};
 static const double tolerances[] = {[AIRSPEED] = 5, [ALTITUDE] = 60, [CLIMB_RATE] = 3};
 
-// How one quantity's monitor did. Times are counted in steps.
 typedef struct {
-  double worst_error;  // Of any channel.
-  int alarm, wrong_vote, missed;
+  Monitor voting;
+  FrozenMonitor frozen;
+} Monitors;
+
+// How one quantity's monitors did. Times are counted in steps.
+typedef struct {
+  double worst_error;                          // Of any channel.
+  int alarm, wrong_vote, missed;               // Of the voting monitor.
+  int first_voting_alarm, first_frozen_alarm;  // Each is 0 if there was none.
 } Score;
+
+static void print_fault(pitot_Fault fault) {
+  static const char *const kind_names[] = {
+      [pitot_FaultKind_ice] = "ice",     [pitot_FaultKind_blockage] = "blockage",
+      [pitot_FaultKind_leak] = "leak",   [pitot_FaultKind_bias] = "bias",
+      [pitot_FaultKind_drift] = "drift", [pitot_FaultKind_stuck] = "stuck"};
+  switch (fault.kind) {
+    case pitot_FaultKind_bias:
+    case pitot_FaultKind_drift:
+    case pitot_FaultKind_stuck:
+      printf("%s:%d", kind_names[fault.kind], (int)fault.sensor);
+      break;
+    default:
+      printf("%s:%d:%d", kind_names[fault.kind], (int)fault.line, (int)fault.passage);
+  }
+}
 
 static void print_reading(int second, int channel, int quantity, const pitot_Reading *reading) {
   static const char *const channel_names[] = {"left", "right", "standby"};
-  static const char *const kind_names[] = {[pitot_FaultKind_ice] = "ice",
-                                           [pitot_FaultKind_blockage] = "blockage",
-                                           [pitot_FaultKind_leak] = "leak"};
   printf("%d,%s,%s,%.2f,%.2f,", second, quantity_names[quantity], channel_names[channel],
          reading->indicated, reading->true_value);
   for (size_t at = 0; at < reading->faults.size; at++) {
-    pitot_Fault fault = reading->faults.data[at];
-    printf("%s%s:%d:%d", at ? " " : "", kind_names[fault.kind], (int)fault.line, (int)fault.passage);
+    if (at > 0) putchar(' ');
+    print_fault(reading->faults.data[at]);
   }
   putchar('\n');
 }
 
-// The monitor sees only what's indicated. The true value is for judging it.
-static void judge(Monitor *monitor, const pitot_Reading readings[CHANNEL_COUNT], Score *score) {
+// The monitors see only what's indicated. The true value is for judging them.
+static void judge(Monitors *monitors, int step, const pitot_Reading readings[CHANNEL_COUNT],
+                  Score *score) {
   double shown[CHANNEL_COUNT], truth = readings[0].true_value;
   for (int channel = 0; channel < CHANNEL_COUNT; channel++) {
     shown[channel] = readings[channel].indicated;
     score->worst_error = fmax(score->worst_error, fabs(shown[channel] - truth));
   }
 
-  bool is_alarm_on = monitor_update(monitor, shown, 1.0 / STEPS_PER_SECOND);
-  bool is_vote_wrong = fabs(monitor_vote(shown) - truth) > monitor->tolerance;
+  bool is_alarm_on = monitor_update(&monitors->voting, shown, 1.0 / STEPS_PER_SECOND);
+  bool is_vote_wrong = fabs(monitor_vote(shown) - truth) > monitors->voting.tolerance;
   score->alarm += is_alarm_on;
   score->wrong_vote += is_vote_wrong;
   score->missed += is_vote_wrong && !is_alarm_on;
+
+  bool is_frozen = frozen_monitor_update(&monitors->frozen, shown, 1.0 / STEPS_PER_SECOND);
+  if (is_alarm_on && !score->first_voting_alarm) score->first_voting_alarm = step;
+  if (is_frozen && !score->first_frozen_alarm) score->first_frozen_alarm = step;
 }
 
 static void fly(const Scenario *scenario, bool should_print, Score scores[QUANTITY_COUNT]) {
-  Monitor monitors[QUANTITY_COUNT];
+  Monitors monitors[QUANTITY_COUNT];
   for (int quantity = 0; quantity < QUANTITY_COUNT; quantity++) {
-    monitors[quantity] = (Monitor){.tolerance = tolerances[quantity]};
+    monitors[quantity] = (Monitors){.voting = {.tolerance = tolerances[quantity]}};
     scores[quantity] = (Score){0};
   }
 
   pitot_System system = aircraft_new(flight_at(0));
+  if (scenario->is_noisy) aircraft_add_noise(&system);
   for (int step = 1; step <= FLIGHT_END * STEPS_PER_SECOND; step++) {
     pitot_Flight flight = flight_at((double)step / STEPS_PER_SECOND);
     or_exit(pitot_System_step(&system, &flight, 1.0 / STEPS_PER_SECOND));
@@ -123,11 +164,11 @@ static void fly(const Scenario *scenario, bool should_print, Score scores[QUANTI
           print_reading(step / STEPS_PER_SECOND, channel, quantity, &readings[channel]);
         }
       }
-      judge(&monitors[quantity], readings, &scores[quantity]);
+      judge(&monitors[quantity], step, readings, &scores[quantity]);
       for (int at = 0; at < CHANNEL_COUNT; at++) pitot_drop_Reading(&readings[at]);
     }
 
-    if (step == TROUBLE_START * STEPS_PER_SECOND) scenario->set_trouble(&system, true);
+    if (step == scenario->trouble_start * STEPS_PER_SECOND) scenario->set_trouble(&system, true);
     if (step == TROUBLE_END * STEPS_PER_SECOND) scenario->set_trouble(&system, false);
   }
   pitot_drop_System(&system);
@@ -135,18 +176,40 @@ static void fly(const Scenario *scenario, bool should_print, Score scores[QUANTI
 
 static double seconds(int steps) { return (double)steps / STEPS_PER_SECOND; }
 
-static void print_report(void) {
-  puts("scenario         quantity  worst error  alarm (s)  wrong vote (s)  missed (s)");
+static void print_first_alarm(int step) {
+  if (step == 0) {
+    printf(" %14s", "never");
+  } else {
+    printf(" %14.1f", seconds(step));
+  }
+}
+
+// Only the noisy flights' table says when each monitor first raised its alarm.
+static void print_table(bool is_noisy) {
+  printf("scenario         quantity  worst error  alarm (s)  wrong vote (s)  missed (s)%s\n",
+         is_noisy ? "  voting at (s)  frozen at (s)" : "");
   for (size_t at = 0; at < COUNT(scenarios); at++) {
+    if (scenarios[at].is_noisy != is_noisy) continue;
     Score scores[QUANTITY_COUNT];
     fly(&scenarios[at], false, scores);
     for (int quantity = 0; quantity < QUANTITY_COUNT; quantity++) {
       Score score = scores[quantity];
-      printf("%-16s %-8s %12.1f %10.0f %15.0f %11.0f\n", scenarios[at].name,
+      printf("%-16s %-8s %12.1f %10.0f %15.0f %11.0f", scenarios[at].name,
              quantity_names[quantity], score.worst_error, seconds(score.alarm),
              seconds(score.wrong_vote), seconds(score.missed));
+      if (is_noisy) {
+        print_first_alarm(score.first_voting_alarm);
+        print_first_alarm(score.first_frozen_alarm);
+      }
+      putchar('\n');
     }
   }
+}
+
+static void print_report(void) {
+  print_table(false);
+  putchar('\n');
+  print_table(true);
 }
 
 // Returns the exit code.

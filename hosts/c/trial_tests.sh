@@ -8,7 +8,7 @@ report=$("$trial")
 # Takes a scenario, a quantity, and a condition on that row of the report.
 expect() {
   echo "$report" | awk -v scenario="$1" -v quantity="$2" '
-    { error = $3; alarm = $4; wrong_vote = $5; missed = $6 }
+    { error = $3; alarm = $4; wrong_vote = $5; missed = $6; voting_at = $7; frozen_at = $8 }
     $1 == scenario && $2 == quantity && ('"$3"') { found = 1 }
     END { exit !found }' || {
     printf '%s\n%s\n' "$report" "expected, for $1 $2: $3" >&2
@@ -25,6 +25,21 @@ expect one-probe-iced altitude 'error < 1 && alarm == 0'
 expect all-probes-iced airspeed 'error > 50 && alarm == 0 && missed > 140'
 expect shared-leak altitude 'alarm > 180 && wrong_vote > 180'
 expect kinked-tube altitude 'alarm > 100 && wrong_vote == 0'
+
+# Noise alone raises no alarm, and an altimeter's own fault reaches no other quantity.
+quiet='voting_at == "never" && frozen_at == "never" && wrong_vote == 0'
+expect noisy-healthy altitude "error > 1 && error < 5 && $quiet"
+for scenario in noisy-healthy altimeter-drifts altimeter-sticks; do
+  expect $scenario airspeed "error < 1 && $quiet"
+  expect $scenario climb "error < 1 && $quiet"
+done
+
+# From 30 s, 5 Pa a second takes about 95 s to make 60 m.
+expect altimeter-drifts altitude 'voting_at > 120 && voting_at < 135 && frozen_at == "never"'
+
+# It sticks at 10 s, but agrees with the others until the climb has gained 60 m, at 40 s.
+expect altimeter-sticks altitude 'frozen_at == 12 && voting_at > 41 && voting_at < 43'
+[ "$("$trial" altimeter-sticks | grep '^15,.*[^,]$' | cut -d, -f2,3,6)" = altitude,left,stuck:1 ]
 
 # The monitor misses the three frozen probes, which agree, but each reading names its own ice.
 readings=$("$trial" all-probes-iced)
