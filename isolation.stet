@@ -1,15 +1,18 @@
-// **Isolation.** A fault never changes the reading of a sensor that isn't connected to its line.
+// **Isolation.** A line's fault never changes the reading of a sensor that isn't connected to that
+// line, and a sensor's settings and faults never change another's reading.
 //
 // Take two copies of a system, and give them the same calls, except for any faults and heaters on
-// lines that a sensor isn't connected to. These laws show that each call leaves the copies alike
-// for that sensor, and so its readings stay the same to the last bit. They're proved, and never
-// run.
+// lines that a sensor isn't connected to, and any settings and faults of other sensors. These laws
+// show that each call leaves the copies alike for that sensor, and so its readings stay the same to
+// the last bit. They're proved, and never run.
 
 part of pitot
 
 spec fn are_alike_for(sensor: Int, a: System, b: System) -> Bool {
   0 <= sensor < a.sensors.size
-    and identical(a, System { ..b, lines: a.lines })
+    and a.samplers.size == b.samplers.size
+    and identical(a, System { ..b, lines: a.lines, samplers: a.samplers })
+    and identical(a.samplers[sensor], b.samplers[sensor])
     and a.lines.size == b.lines.size
     and every at, line in a.lines {
       if is_on_line(a.sensors[sensor], at) { identical(line, b.lines[at]) }
@@ -29,7 +32,9 @@ pub fn alike_systems_read_the_same(sensor: Int, a: System, b: System) -> ProofOn
 
   (first, second) = (a.read(sensor), b.read(sensor))
   proof_only(
-    identical(first.indicated, second.indicated) and identical(first.true_value, second.true_value)
+    identical(first.indicated, second.indicated)
+      and identical(first.true_value, second.true_value)
+      and identical(first.sample_time, second.sample_time)
   )
 }
 
@@ -56,7 +61,25 @@ pub fn a_fault_leaves_them_alike(
   claim if succeeds and are_alike_for(sensor, old a, old b) { are_alike_for(sensor, a, b) }
 
   a.set_fault(fault, severity)
-  if b.sensors[sensor].taps().any(tap => tap.line == fault.line) { b.set_fault(fault, severity) }
+  is_shared = match fault.kind {
+    :ice | :blockage | :leak => b.sensors[sensor].taps().any(tap => tap.line == fault.line)
+    :bias | :drift | :stuck => fault.sensor == sensor
+  }
+
+  if is_shared { b.set_fault(fault, severity) }
+}
+
+pub fn settings_leave_them_alike(
+  sensor: Int,
+  edit a: System,
+  edit b: System,
+  configured: Int,
+  settings: SensorSettings,
+) {
+  claim if succeeds and are_alike_for(sensor, old a, old b) { are_alike_for(sensor, a, b) }
+
+  a.configure_sensor(configured, settings)
+  if configured == sensor { b.configure_sensor(configured, settings) }
 }
 
 pub fn a_heater_leaves_them_alike(

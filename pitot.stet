@@ -3,7 +3,7 @@
 
 part isolation, terms
 
-import ./src/fault { Condition, Fault }
+import ./src/fault { Condition, Fault, FaultKind }
 import ./src/flight { Flight, Leg }
 import ./src/line { Line }
 import ./src/passage { Passage }
@@ -56,6 +56,10 @@ export fn System.new(layouts: [LineLayout], sensors: [Sensor], flight: Flight) -
       and every at, line in result.lines { line.is_healthy_build_of(layouts[at]) }
   }
 
+  claim if succeeds {
+    every sampler in result.samplers { is_perfect(sampler) }
+  }
+
   flight.check()
 
   var lines = List<Line>()
@@ -76,7 +80,7 @@ export fn System.new(layouts: [LineLayout], sensors: [Sensor], flight: Flight) -
     }
   }
 
-  samplers = List.filled_by(sensors.size, at => Sampler.new(at, sensors[at].measure(at, lines)))
+  samplers = List.filled_by(sensors.size, at => Sampler.new(sensors[at].measure(at, lines)))
   System { lines, sensors, samplers, flight }
 }
 
@@ -86,14 +90,24 @@ export fn System.step(edit self, flight: Flight, seconds: F64) fails Refusal {
   claim if fails { identical(self, old self) }
 
   // What becomes of a line depends only on that line and the flight path.
-  claim if succeeds {
-    @lines.size == old @lines.size and every at, line in old @lines {
-      identical(@lines[at], line.flown(Leg.new(old @flight, flight, seconds)))
+  claim if succeeds and Leg.new(old @flight, flight, seconds) returns flown {
+    @lines.size == old @lines.size
+      and every at, line in old @lines { identical(line.flown(flown, flown.ticks), @lines[at]) }
+  }
+
+  // What becomes of a sensor depends only on that sensor, its lines, the flight path and the time.
+  claim if succeeds and Leg.new(old @flight, flight, seconds) returns flown {
+    every at, sampler in @samplers {
+      identical((old self).sampler_after(at, flown, @stopwatch.seconds(), flown.ticks), sampler)
     }
   }
 
-  // It leaves the sensors, blockages, leaks and heater switches as they were.
+  claim if succeeds { identical(@stopwatch, (old @stopwatch).after(seconds)) }
+
+  // It leaves the sensors, their settings and faults, blockages, leaks and heater switches as they
+  // were.
   claim identical(@sensors, old @sensors)
+  claim every at, sampler in old @samplers { is_kept(sampler, @samplers[at]) }
   claim every at, line in old @lines { @lines[at].has_settings_of(line) }
 
   // **Trapped air.** Any set of chambers whose ways out all stay shut keeps exactly the air it had.
@@ -112,7 +126,7 @@ export fn System.step(edit self, flight: Flight, seconds: F64) fails Refusal {
   }
 
   leg = Leg.new(@flight, flight, seconds)
-  @stopwatch.add(seconds)
+  @stopwatch = @stopwatch.after(seconds)
   @fly(leg, @stopwatch.seconds())
   @flight = flight
   @true_climb_rate = leg.climb_rate()
@@ -121,23 +135,80 @@ export fn System.step(edit self, flight: Flight, seconds: F64) fails Refusal {
 // Flies the lines through a leg that ends at this time, and has each sensor sample on the way. A
 // sample goes to the nearest tick, since cutting a tick short for it would change the air.
 fn System.fly(edit self, leg: Leg, end: F64) {
+  require leg.ticks > 0
+
+  claim @lines.size == old @lines.size
+  claim every at, line in old @lines { has_flown(line, @lines[at], leg, leg.ticks) }
+  claim every at, sampler in @samplers {
+    identical((old self).sampler_after(at, leg, end, leg.ticks), sampler)
+      and is_kept((old @samplers)[at], sampler)
+  }
+
   dues = @samplers.map(sampler => sampler.last_due(end))
   due_ticks = dues.map(due => due.map(it => leg.tick_nearest(end - it.time)))
   stops = Set.of(due_ticks)
   for tick in 0..leg.ticks {
-    for edit line in @lines { line.fly_tick(leg, tick) }
+    invariant @lines.size == old @lines.size and @samplers.size == old @samplers.size
+    invariant every at, line in old @lines { has_flown(line, @lines[at], leg, tick) }
+    invariant every at, sampler in @samplers {
+      identical((old self).sampler_after(at, leg, end, tick), sampler)
+        and is_kept((old @samplers)[at], sampler)
+    }
+
+    fly_lines(edit @lines, leg, tick)
+    prove every at, line in old @lines { identical(line.flown(leg, tick + 1), @lines[at]) }
+    prove every at, sampler in old @samplers { identical(dues[at], sampler.last_due(end)) }
+    prove every at, due in dues {
+      due_ticks[at] == due.map(it => leg.tick_nearest(end - it.time))
+    }
+
+    prove every at, sampler in @samplers {
+      if due_ticks[at] == tick {
+        identical(sampler, (old @samplers)[at])
+      } else {
+        identical((old self).sampler_after(at, leg, end, tick + 1), sampler)
+      }
+    }
+
     if not stops.has(tick) { continue }
-    for at, edit sampler in @samplers {
+    spec before = @samplers
+    for at in 0..@samplers.size {
+      invariant @samplers.size == before.size
+      invariant every later in at..before.size { identical(@samplers[later], before[later]) }
+      invariant every done in 0..at { is_kept((old @samplers)[done], @samplers[done]) }
+      invariant every done in 0..at {
+        identical((old self).sampler_after(done, leg, end, tick + 1), @samplers[done])
+      }
+
       if dues[at] is some(due) and due_ticks[at] == tick {
-        sampler.sample(due, @sensors[at].measure(at, @lines))
+        measure = @sensors[at].measure(at, @lines)
+        prove identical((old self).measure_after(at, leg, tick + 1), measure)
+        @samplers[at].sample(at, due, measure)
+        prove identical((old @samplers)[at].sampled(at, due, measure), @samplers[at])
       }
     }
   }
 }
 
+fn fly_lines(edit lines: [Line], leg: Leg, tick: Int) {
+  require 0 <= tick < leg.ticks
+
+  claim every at, line in old lines { identical(line.ticked(leg, tick), lines[at]) }
+  claim every at, line in old lines { lines[at].has_settings_of(line) }
+  claim every at, line in old lines {
+    every part: List<Int> {
+      if line.stays_sealed(part, leg) {
+        lines[at].stays_sealed(part, leg) and air_in(part, lines[at].air) == air_in(part, line.air)
+      }
+    }
+  }
+
+  for edit line in lines { line.fly_tick(leg, tick) }
+}
+
 // Starts, changes or clears a fault. A severity of 0 is healthy, and FaultKind gives the ranges.
 export fn System.set_fault(edit self, fault: Fault, severity: F64) fails Refusal {
-  claim succeeds == ((old self).can_have(fault) and 0.0 <= severity <= 1.0)
+  claim succeeds == ((old self).can_have(fault) and is_valid_severity(fault.kind, severity))
   claim if fails { identical(self, old self) }
   claim every at, line in @lines { line.air == (old @lines)[at].air }
 
@@ -145,16 +216,21 @@ export fn System.set_fault(edit self, fault: Fault, severity: F64) fails Refusal
   claim if succeeds {
     every other: Fault {
       if (old self).severity(other) returns before {
-        identical(@severity(other), if other == fault { severity } else { before })
+        identical(@severity(other), if is_same_fault(other, fault) { severity } else { before })
       }
     }
   }
 
-  // It changes nothing else, not even this passage's heater.
-  claim if succeeds {
+  // It changes nothing else, not even this passage's heater, or this sensor's latest sample.
+  claim if succeeds and not fault.kind.is_of_sensor() {
     @differs_only_at(old self, fault.line, fault.passage)
       and @condition(fault.line, fault.passage).is_heater_on
         == (old self).condition(fault.line, fault.passage).is_heater_on
+  }
+
+  claim if succeeds and fault.kind.is_of_sensor() {
+    @differs_only_in_sensor(old self, fault.sensor)
+      and @samplers[fault.sensor].differs_only_in((old @samplers)[fault.sensor], fault.kind)
   }
 
   @check_fault(fault)
@@ -178,7 +254,7 @@ export fn System.severity(self, fault: Fault) -> F64 fails Refusal {
       :leak => @condition(fault.line, fault.passage).leak
       :bias => @samplers[fault.sensor].bias
       :drift => @samplers[fault.sensor].drift.rate
-      :stuck => if @samplers[fault.sensor].is_stuck { 1.0 } else { 0.0 }
+      :stuck => @samplers[fault.sensor].stuck
     })
   }
 
@@ -208,10 +284,25 @@ export fn System.set_heater(edit self, line: Int, passage: Int, is_on: Bool) fai
 
 // Gives a sensor its settings, and has it sample at once. Its faults stay as they are.
 export fn System.configure_sensor(edit self, sensor: Int, settings: SensorSettings) fails Refusal {
+  claim succeeds == (0 <= sensor < @sensors.size and is_valid_settings(settings))
+  claim if fails { identical(self, old self) }
+
+  // It changes no line, no fault and no other sensor.
+  claim if succeeds {
+    @differs_only_in_sensor(old self, sensor)
+      and identical(@samplers[sensor].settings, settings)
+      and @samplers[sensor].has_faults_of((old @samplers)[sensor])
+  }
+
+  // A stuck sensor keeps its value.
+  claim if succeeds and @samplers[sensor].stuck != 0.0 {
+    identical(@samplers[sensor].value, (old @samplers)[sensor].value)
+  }
+
   check_index("sensor", sensor, @sensors.size)
   settings.check()
   measure = @sensors[sensor].measure(sensor, @lines)
-  @samplers[sensor].configure(settings, @stopwatch.seconds(), measure)
+  @samplers[sensor].configure(sensor, settings, @stopwatch.seconds(), measure)
 }
 
 // Reads a sensor. The caller frees the reading.
@@ -232,6 +323,12 @@ export fn System.read(self, sensor: Int) -> Reading fails Refusal {
       :altitude(_) => @flight.altitude
       :climb_rate(_) => @true_climb_rate
     })
+  }
+
+  // It shows the latest sample, and nothing newer.
+  claim if succeeds {
+    identical(result.indicated, @sensors[sensor].indicated(@samplers[sensor].value))
+      and identical(result.sample_time, @samplers[sensor].latest.time)
   }
 
   check_index("sensor", sensor, @sensors.size)
@@ -274,7 +371,7 @@ spec fn System.reaches(self, fault: Fault, sensor: Int) -> Bool {
       and @samplers[sensor].severity(fault.kind) != 0.0
   }
 
-  fault.sensor == 0 and match @sensors[sensor] {
+  match @sensors[sensor] {
     :airspeed(taps) => @reaches_tap(fault, taps.pitot_tap) or @reaches_tap(fault, taps.static_tap)
     :altitude(tap) => @reaches_tap(fault, tap)
     :climb_rate(climb) => @reaches_tap(fault, climb.tap)
@@ -293,6 +390,6 @@ fn System.faults_reaching(self, sensor: Int) -> Set<Fault> {
     @lines[tap.line].list_faults(tap.line, tap.chamber, edit faults)
   }
 
-  @samplers[sensor].list_faults(edit faults)
+  @samplers[sensor].list_faults(sensor, edit faults)
   faults
 }

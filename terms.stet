@@ -25,6 +25,40 @@ spec fn is_valid_tap(tap: Tap, layouts: [LineLayout]) -> Bool {
   layouts.get(tap.line) is some(layout) and 0 <= tap.chamber < layout.chambers.size
 }
 
+spec fn is_valid_settings(settings: SensorSettings) -> Bool {
+  (0.001 <= settings.period <= 3600.0 or (settings.period == 0.0 and settings.noise == 0.0))
+    and (1e-6 <= settings.resolution <= 10_000.0 or settings.resolution == 0.0)
+    and 0.0 <= settings.noise <= 10_000.0
+}
+
+spec fn is_valid_severity(kind: FaultKind, severity: F64) -> Bool {
+  match kind {
+    :ice | :blockage | :leak => 0.0 <= severity <= 1.0
+    :bias => -100_000.0 <= severity <= 100_000.0
+    :drift => -1000.0 <= severity <= 1000.0
+    :stuck => severity == 0.0 or severity == 1.0
+  }
+}
+
+spec fn is_same_fault(a: Fault, b: Fault) -> Bool {
+  a.kind == b.kind and match a.kind {
+    :ice | :blockage | :leak => a.line == b.line and a.passage == b.passage
+    :bias | :drift | :stuck => a.sensor == b.sensor
+  }
+}
+
+spec fn is_perfect(sampler: Sampler) -> Bool {
+  sampler.settings == SensorSettings { period: 0.0, resolution: 0.0, noise: 0.0, seed: 0 }
+    and every kind: FaultKind { sampler.severity(kind) == 0.0 }
+}
+
+// Says whether a sampler has kept its settings and faults, and its value too if it's stuck.
+spec fn is_kept(before: Sampler, after: Sampler) -> Bool {
+  identical(after.settings, before.settings)
+    and after.has_faults_of(before)
+    and (before.stuck == 0.0 or identical(after.value, before.value))
+}
+
 spec fn System.passage(self, line: Int, passage: Int) -> Passage? {
   (try @lines.get(line)).plumbing.passages.get(passage)
 }
@@ -53,4 +87,45 @@ spec fn System.differs_only_at(self, other: System, line: Int, passage: Int) -> 
     and @lines.size == other.lines.size
     and @lines[line].differs_only_at(other.lines[line], passage)
     and every at in 0..@lines.size { at == line or identical(@lines[at], other.lines[at]) }
+}
+
+// Says whether two systems are the same in everything but one sensor's sampler.
+spec fn System.differs_only_in_sensor(self, other: System, sensor: Int) -> Bool {
+  @samplers.size == other.samplers.size
+    and identical(self, System { ..other, samplers: @samplers })
+    and every at, sampler in @samplers { at == sensor or identical(sampler, other.samplers[at]) }
+}
+
+// Returns a sensor's sampler after the first few ticks of a leg that ends at this time.
+spec fn System.sampler_after(self, sensor: Int, leg: Leg, end: F64, ticks: Int) -> Sampler? {
+  sampler = @samplers[sensor]
+  due = sampler.last_due(end) else return sampler
+  tick = leg.tick_nearest(end - due.time)
+  if tick >= ticks { return sampler }
+  sampler.sampled(sensor, due, try @measure_after(sensor, leg, tick + 1))
+}
+
+spec fn System.measure_after(self, sensor: Int, leg: Leg, ticks: Int) -> F64? {
+  match @sensors[sensor] {
+    :airspeed(taps) => (try @pressure_after(taps.pitot_tap, leg, ticks))
+      - (try @pressure_after(taps.static_tap, leg, ticks))
+    :altitude(tap) => @pressure_after(tap, leg, ticks)
+    :climb_rate(climb) =>
+      (try (try @lines.get(climb.tap.line)).flown(leg, ticks)).climb_rate(sensor)
+  }
+}
+
+spec fn System.pressure_after(self, tap: Tap, leg: Leg, ticks: Int) -> F64? {
+  (try (try @lines.get(tap.line)).flown(leg, ticks)).pressure(tap.chamber)
+}
+
+// Says whether one line is what the first few ticks of a leg make of another.
+spec fn has_flown(first: Line, line: Line, leg: Leg, ticks: Int) -> Bool {
+  identical(first.flown(leg, ticks), line)
+    and line.has_settings_of(first)
+    and every part: List<Int> {
+      if first.stays_sealed(part, leg) {
+        line.stays_sealed(part, leg) and air_in(part, line.air) == air_in(part, first.air)
+      }
+    }
 }

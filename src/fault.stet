@@ -67,7 +67,7 @@ pub fn Condition.list_faults(self, line: Int, passage: Int, edit faults: Set<Fau
   claim every fault: Fault {
     faults.has(fault)
       == ((old faults).has(fault)
-        or (fault.line == line and fault.passage == passage and @severity(fault.kind) > 0.0))
+        or (fault == Fault { kind: fault.kind, line, passage } and @severity(fault.kind) > 0.0))
   }
 
   for kind in FaultKind.all {

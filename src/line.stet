@@ -76,7 +76,7 @@ pub fn Line.set_severity(edit self, passage: Int, kind: FaultKind, severity: F64
 // Says whether a fault of this line is active, with an end of its passage connected to the chamber.
 pub spec fn Line.reaches(self, fault: Fault, chamber: Int) -> Bool {
   passage = @plumbing.passages.get(fault.passage) else return false
-  @severity(fault.passage, fault.kind) > 0.0 and match passage {
+  fault.sensor == 0 and @severity(fault.passage, fault.kind) > 0.0 and match passage {
     :tube(tube) => @connects(chamber, tube.from) or @connects(chamber, tube.to)
     :opening(opening) => @connects(chamber, opening.chamber)
     :leak_site(site) => @connects(chamber, site.chamber)
@@ -144,11 +144,19 @@ pub fn Line.fly_tick(edit self, leg: Leg, tick: Int) {
   @tick(leg.flight_after(tick), leg.tick_seconds())
 }
 
-// This is a whole leg for claims, which can't call a method that edits.
-pub fn Line.flown(self, leg: Leg) -> Line {
+// This is `fly_tick` for claims, which can't call a method that edits. To a proof, its result is
+// none if it doesn't return.
+pub fn Line.ticked(self, leg: Leg, tick: Int) -> Line? {
   var line = copy self
-  for tick in 0..leg.ticks { line.fly_tick(leg, tick) }
+  line.fly_tick(leg, tick)
   line
+}
+
+// Returns this line after the first few ticks of a leg.
+pub spec fn Line.flown(self, leg: Leg, ticks: Int) -> Line? {
+  if ticks <= 0 { return self }
+  if ticks > leg.ticks { return none }
+  (try @flown(leg, ticks - 1)).ticked(leg, ticks - 1)
 }
 
 // Says whether two lines have the same parts, blockages, leaks and heater switches. Their ice may

@@ -26,6 +26,8 @@ pub fn check_range(name: Str, value: F64, low: F64, high: F64) {
 }
 
 pub fn check_zero_or_range(name: Str, value: F64, low: F64, high: F64) {
+  claim succeeds == (value == 0.0 or low <= value <= high)
+
   if not (value == 0.0 or low <= value <= high) {
     fail Refusal {
       reason: :out_of_range,

@@ -38,29 +38,28 @@ fn Drift.with_rate(self, rate: F64, now: F64) -> Drift {
 }
 
 pub type Sampler {
-  sensor: Int,
-  settings: SensorSettings = SensorSettings {},
+  pub readonly settings: SensorSettings = SensorSettings {},
   configured_at: F64 = 0.0,
   pub readonly bias: F64 = 0.0,
   pub readonly drift: Drift = Drift {},
-  pub readonly is_stuck: Bool = false,
+  pub readonly stuck: F64 = 0.0,  // 0 or 1.
   pub readonly latest: Due = Due { number: 0, time: 0.0 },
   pub readonly value: F64,  // Of the latest sample that it took while it wasn't stuck.
 }
 
-pub fn Sampler.new(sensor: Int, measure: F64) -> Sampler { Sampler { sensor, value: measure } }
+pub fn Sampler.new(measure: F64) -> Sampler { Sampler { value: measure } }
 
-pub fn Sampler.configure(edit self, settings: SensorSettings, now: F64, measure: F64) {
+pub fn Sampler.configure(edit self, sensor: Int, settings: SensorSettings, now: F64, measure: F64) {
   @settings = settings
   @configured_at = now
-  @sample(Due { number: 0, time: now }, measure)
+  @sample(sensor, Due { number: 0, time: now }, measure)
 }
 
 pub fn Sampler.severity(self, kind: FaultKind) -> F64 {
   match kind {
     :bias => @bias
     :drift => @drift.rate
-    :stuck => if @is_stuck { 1.0 } else { 0.0 }
+    :stuck => @stuck
     :ice | :blockage | :leak => 0.0
   }
 }
@@ -80,16 +79,22 @@ pub fn Sampler.set_severity(edit self, kind: FaultKind, severity: F64, now: F64)
         fail Refusal { reason: :out_of_range, message: "stuck is {severity}, but must be 0 or 1" }
       }
 
-      @is_stuck = severity == 1.0
+      @stuck = severity
     }
     :ice | :blockage | :leak => panic("only a passage has this fault")
   }
 }
 
 // Adds this sensor's own active faults.
-pub fn Sampler.list_faults(self, edit faults: Set<Fault>) {
+pub fn Sampler.list_faults(self, sensor: Int, edit faults: Set<Fault>) {
+  claim every fault: Fault {
+    faults.has(fault)
+      == ((old faults).has(fault)
+        or (fault == Fault { kind: fault.kind, sensor } and @severity(fault.kind) != 0.0))
+  }
+
   for kind in FaultKind.all {
-    if @severity(kind) != 0.0 { faults.add(Fault { kind, sensor: @sensor }) }
+    if @severity(kind) != 0.0 { faults.add(Fault { kind, sensor }) }
   }
 }
 
@@ -107,20 +112,41 @@ pub fn Sampler.last_due(self, end: F64) -> Due? {
   Due { number, time: @configured_at + F64(number) * @settings.period }
 }
 
-pub fn Sampler.sample(edit self, due: Due, measure: F64) {
+pub fn Sampler.sample(edit self, sensor: Int, due: Due, measure: F64) {
   @latest = due
-  if @is_stuck { return }
+  if @stuck != 0.0 { return }
 
-  error = @bias + @drift.error_at(due.time) + @noise(due.number)
+  error = @bias + @drift.error_at(due.time) + @noise(sensor, due.number)
   @value = rounded(measure + error, @settings.resolution)
 }
 
+// This is `sample` for claims, which can't call a method that edits.
+pub fn Sampler.sampled(self, sensor: Int, due: Due, measure: F64) -> Sampler? {
+  var sampler = copy self
+  sampler.sample(sensor, due, measure)
+  sampler
+}
+
+pub spec fn Sampler.has_faults_of(self, other: Sampler) -> Bool {
+  identical(@bias, other.bias) and identical(@drift, other.drift) and identical(@stuck, other.stuck)
+}
+
+// Says whether two samplers are the same in everything but one fault.
+pub spec fn Sampler.differs_only_in(self, other: Sampler, kind: FaultKind) -> Bool {
+  identical(self, match kind {
+    :bias => Sampler { ..other, bias: @bias }
+    :drift => Sampler { ..other, drift: @drift }
+    :stuck => Sampler { ..other, stuck: @stuck }
+    :ice | :blockage | :leak => other
+  })
+}
+
 // Each sample has a generator of its own, so its draw doesn't depend on which others were taken.
-fn Sampler.noise(self, number: Int) -> F64 {
+fn Sampler.noise(self, sensor: Int, number: Int) -> F64 {
   if @settings.noise == 0.0 { return 0.0 }
 
   var of_seed = random.new(@settings.seed)
-  var of_sensor = random.stream(of_seed.next(), @sensor)
+  var of_sensor = random.stream(of_seed.next(), sensor)
   var of_sample = random.stream(of_sensor.next(), number)
   @settings.noise * of_sample.normal()
 }

@@ -11,8 +11,8 @@ pub fn Stopwatch.new() -> Stopwatch { Stopwatch {} }
 pub fn Stopwatch.seconds(self) -> F64 { @sum + @lost }
 
 // This is Neumaier's compensated sum.
-pub fn Stopwatch.add(edit self, seconds: F64) {
+pub fn Stopwatch.after(self, seconds: F64) -> Stopwatch {
   (larger, smaller) = (max(@sum, seconds), min(@sum, seconds))
-  @sum = larger + smaller
-  @lost += smaller - (@sum - larger)
+  sum = larger + smaller
+  Stopwatch { sum, lost: @lost + (smaller - (sum - larger)) }
 }
