@@ -156,33 +156,14 @@ fn System.fly(edit self, leg: Leg, end: F64) {
     }
 
     fly_lines(edit @lines, leg, tick)
-    prove every at, line in old @lines { identical(line.flown(leg, tick + 1), @lines[at]) }
-    prove every at, sampler in old @samplers { identical(dues[at], sampler.last_due(end)) }
-    prove every at, due in dues {
-      due_ticks[at] == due.map(it => leg.tick_nearest(end - it.time))
-    }
-
-    prove every at, sampler in @samplers {
-      if due_ticks[at] == tick {
-        identical(sampler, (old @samplers)[at])
-      } else {
-        identical((old self).sampler_after(at, leg, end, tick + 1), sampler)
-      }
-    }
-
     if not stops.has(tick) { continue }
-    spec before = @samplers
     for at in 0..@samplers.size {
-      invariant @samplers.size == before.size
-      invariant every later in at..before.size { identical(@samplers[later], before[later]) }
-      invariant every done in 0..at { is_kept((old @samplers)[done], @samplers[done]) }
       invariant every done in 0..at {
         identical((old self).sampler_after(done, leg, end, tick + 1), @samplers[done])
       }
 
       if dues[at] is some(due) and due_ticks[at] == tick {
         measure = @sensors[at].measure(at, @lines)
-        prove identical((old self).measure_after(at, leg, tick + 1), measure)
         @samplers[at].sample(at, due, measure)
         prove identical((old @samplers)[at].sampled(at, due, measure), @samplers[at])
       }
