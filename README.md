@@ -1,17 +1,17 @@
 # pitot: flight instruments that lie
 
-A library for C programs that simulates the air lines and pressure sensors behind airspeed, altitude and climb rate. You keep the flight path and the monitors, and describe the tubes. It steps air through them as ice grows, heaters melt it, tubes kink and fittings leak. Each reading has the indicated value, the true value, and the active faults that can reach that sensor.
+A library for C programs that simulates the air lines and pressure sensors behind airspeed, altitude and climb rate. You keep the flight path and the monitors, and describe the tubes. It steps air through them as ice grows, heaters melt it, tubes kink and fittings leak. Sensors can have noise, and can be biased, drift or stick. Each reading has the indicated value and its sample's time, the true value, and the active faults that can reach that sensor.
 
 ## Build it and try it
 
 ```sh
 stet release pitot.stet --lib c -o out
 cc -O2 -iquote out hosts/c/trial.c hosts/c/aircraft.c out/libpitot.a -pthread -lm -o out/trial
-out/trial                   # how a voting monitor does on five flights
-out/trial all-probes-iced   # one flight's readings, as CSV, with faults as kind:line:passage
+out/trial                   # how the monitors do on eight flights
+out/trial all-probes-iced   # one flight's readings, as CSV, with faults as kind:line:passage or kind:sensor
 ```
 
-These are some of the report's rows. The monitor catches one iced probe, misses three that freeze together, and outvotes the only good altimeter when the other two share a leak.
+These are some of the report's rows. The voting monitor catches one iced probe, misses three that freeze together, and outvotes the only good altimeter when the other two share a leak.
 
 ```
 scenario         quantity  worst error  alarm (s)  wrong vote (s)  missed (s)
@@ -20,6 +20,15 @@ one-probe-iced   airspeed        113.2        164               0           0
 all-probes-iced  airspeed         78.6          0             153         153
 shared-leak      altitude        475.9        188             190           2
 kinked-tube      altitude        170.1        138               0           0
+```
+
+A second table has three flights with noisy sensors, and says when the voting monitor and one for frozen values first raise their alarms. An altimeter that sticks in level flight, at 10 s, agrees with the others until the climb. One that drifts, from 30 s, never looks frozen.
+
+```
+scenario         quantity  worst error  alarm (s)  wrong vote (s)  missed (s)  voting at (s)  frozen at (s)
+noisy-healthy    altitude          2.6          0               0           0          never          never
+altimeter-drifts altitude        131.0         94               0           0          126.4          never
+altimeter-sticks altitude       1999.5        178               0           0           42.0           12.0
 ```
 
 ## Call it
@@ -71,11 +80,41 @@ A **line** is some **chambers**, which hold air, and some **passages**. Any numb
 |-|-|
 | `new` | Makes a healthy, settled system, with its heaters on |
 | `step` | Flies steadily to the next point of your path |
-| `set_fault`, `severity` | Set or get a fault's severity, from 0 to 1. Ice also grows and melts by itself |
+| `set_fault`, `severity` | Set or get a fault's severity, which for a passage is from 0 to 1. Ice also grows and melts by itself |
 | `set_heater` | Switches an opening's heater |
+| `configure_sensor` | Gives a sensor its period, resolution, noise and seed |
 | `read`, `pressure` | Read a sensor, or a chamber's pressure |
 
 Free each system, reading and refusal with its `pitot_drop_…` function. A bad number or index is refused with a message, but a `kind` or a `faces` that isn't one of the header's constants aborts the program, unless the call is inside `pitot_TRY`.
+
+## Sensors
+
+An altimeter measures its chamber's pressure, and an airspeed sensor pitot minus static pressure, in Pa. A climb sensor measures its lagged rate, in m/s. The sizes below are in those units.
+
+A sample is the measure plus bias, drift and noise, rounded to the nearest multiple of the resolution, with halves away from zero. It's then converted to what the instrument shows, and an altimeter takes anything under 1 Pa as 1 Pa. A reading shows the latest sample, with its `sample_time` in seconds since the system was made, beside the present true value.
+
+```c
+pitot_SensorSettings settings = {.period = 0.05, .resolution = 1, .noise = 3, .seed = 7};
+if (pitot_System_configure_sensor(system, 0, &settings).kind != pitot_NothingOrRefusal_ok) return 1;
+
+pitot_Fault drift = {.kind = pitot_FaultKind_drift, .sensor = 0};
+if (pitot_System_set_fault(system, &drift, 5).kind != pitot_NothingOrRefusal_ok) return 1;
+```
+
+| Setting, 0 at first | Range | What it does |
+|-|-|-|
+| `period` | 0, or 0.001 to 3,600 s | The sensor samples as it's given settings and each period after, measuring within 5 ms of that moment. With 0, it samples then and at each step's end |
+| `resolution` | 0, or 0.000001 to 10,000 | With 0, there's no rounding |
+| `noise` | 0 to 10,000 | The standard deviation of normal noise, independent between samples and between sensors. It needs a period |
+| `seed` | Any 64 bits | A draw depends only on this, the sensor's number, and how many samples have fallen due since the settings were given |
+
+| A sensor's own fault | Its severity, where 0 clears it |
+|-|-|
+| `bias` | A fixed error, from -100,000 to 100,000 |
+| `drift` | How fast an error grows, from -1,000 to 1,000 a second |
+| `stuck` | 1 to keep showing what it shows now |
+
+A `pitot_Fault` names these by `sensor`, and a passage's faults by `line` and `passage`. The fields that don't apply are ignored in a call, and are 0 in a reading. Name the fields in your initializers, since `-Wextra` warns of a list that stops before `sensor`.
 
 ## The model
 
@@ -92,12 +131,14 @@ Free each system, reading and refusal with its `pitot_drop_…` function. A bad 
 
 These hold for every layout, in every call that returns. Each says where its proof stops.
 
-- Faults and heaters on lines that a sensor doesn't tap never change its indicated or true value, by even one bit. That a completely blocked tube protects the readings beyond it, on the same line, is only tested.
+- Faults and heaters on lines that a sensor doesn't tap never change its indicated value, its sample time or its true value, by even one bit. That a completely blocked tube protects the readings beyond it, on the same line, is only tested.
+- A sensor's settings and faults never change the air in a line, a true value, or another sensor's reading, by even one bit.
+- A stuck sensor keeps showing one value, through steps, new settings and other faults. That its sample times go on, and what it shows once it's freed, are only tested.
 - A line, or any part of one, keeps exactly its air through a step if each way out is completely blocked, is a leak site that isn't leaking, or is iced shut and doesn't thaw. When ice thaws, and what pressure that air gives, are only tested.
-- A reading lists, once each, exactly the active faults on passages that open tubes connect to its sensor. Their order is only tested.
-- A new system has your passages and sensors, no faults, and every heater on. That it starts settled, with your volumes and lags, is only tested.
-- Setting a fault sets that one, and switching a heater switches that one. Neither changes anything else.
-- A step leaves every blockage, leak and heater switch as it was, and changes ice only in openings. How it changes the ice is only tested.
+- A reading lists, once each, exactly the active faults on passages that open tubes connect to its sensor, and that sensor's own. Their order is only tested.
+- A new system has your passages and sensors, no faults, every setting 0, and every heater on. That it starts settled, with your volumes and lags, is only tested.
+- Setting a fault sets that one, and switching a heater switches that one. Neither changes anything else. Giving a sensor settings leaves its faults as they are.
+- A step leaves every blockage, leak and heater switch, and every sensor's settings and faults, as they were, and changes ice only in openings. How it changes the ice is only tested.
 - True values come from the flight path alone, so no fault changes them. The altitude is your latest, and the climb rate is the last step's change in altitude over its time. The formula for airspeed is only tested.
 - A call is refused if a number is out of range, or a part doesn't exist or doesn't suit it, and is otherwise accepted. Whether a chamber of under 0.1 ml is large enough with its tubes is only tested, as are a refusal's reason and message.
 - A refused call changes nothing.
@@ -107,6 +148,8 @@ These hold for every layout, in every call that returns. Each says where its pro
 - The physics: against published tables, textbook lag, and the classic failures, such as an airspeed that follows altitude. Random lines are also compared with a slow explicit model, through faults, ice and changing weather, below Mach 1.
 - That friction follows the rule above, with no jump between its laws, and that a steady leak settles on one reading whatever the length of the steps. Flows below Re 2,000, and passages with no length, are compared with laminar friction alone.
 - That each sensor shows what's in the chambers that it taps.
+- When samples fall due, and what bias, drift, noise and rounding make of them. Random calls are compared with a slow model that takes every sample.
+- That noise is normal and independent, and that a sample's time and noise don't depend on the length of the steps, or on how often you read.
 - That healthy instruments settle on the true values, and that a new line stays as it is in steady flight.
 - That one long step gives what many short ones do, and that after a sudden fault each chamber gains or loses just what its passages can carry.
 - That a fault that isn't listed makes no difference to a reading, and that ice stays from 0 to 1 and never grows in dry air.
