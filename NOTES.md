@@ -5,7 +5,7 @@ None.
 
 ## Rules that must always hold
 1. A line's fault never changes the reading of an instrument that isn't connected to that line.
-2. A completely sealed line, or a sealed part of one, keeps exactly the air that it has trapped.
+2. A completely sealed line, or a sealed part of one, keeps exactly the air that it has trapped, through steps and jumps.
 3. A reading lists every active fault that can reach it, including its sensor's own, once, and no other, even when all the sensors agree.
 4. The true values come from the flight path alone, and healthy instruments settle on them, apart from the noise and rounding that they're given.
 5. The errors are the ones a pilot is taught to expect, whatever the length of the caller's steps.
@@ -14,20 +14,24 @@ None.
 8. Flows below Re 2,000 give the readings that laminar friction alone gives.
 9. A sensor's settings and faults never change the air in a line, a true value, or another sensor's reading, by even one bit.
 10. The same calls give the same readings, however often the caller reads. A sample's time and noise don't depend on the length of the steps.
+11. After a jump, level flight at that point leaves the lines' pressures where they are, unless ice grows or melts.
+12. A jump changes no fault, heater switch or setting, and no later sample's time or noise.
 
 ## Other rules
 - True values are calibrated airspeed and pressure altitude.
 - A fault reaches a reading when air can get from the sensor to its passage, however small the error. A completely blocked tube is listed on both sides, and hides what's beyond it.
 - Healthy lag isn't a fault, nor is a heater that's switched off.
-- A line has tens or hundreds of chambers. There's no limit, but making and reading one can take time by the square of that number.
+- A line has tens or hundreds of chambers. There's no limit, but making one, reading it and settling it in a jump can take time by the square of that number.
 - A `kind` or `faces` that isn't one of the header's constants is a mistake in the calling program, and stops the call.
-- Friction along a tube or an opening goes by its Reynolds number, in both directions, as a new system settles and in steps. A passage with no length, such as a leak, has none of that friction at any speed.
-- A fault is active whenever its severity isn't 0. A reading lists it as soon as it's set, though pressures only change in a step, and a sensor's own fault only shows from its next sample.
+- Friction along a tube or an opening goes by its Reynolds number, in both directions, as a new system or a jump settles and in steps. A passage with no length, such as a leak, has none of that friction at any speed.
+- A fault is active whenever its severity isn't 0. A reading lists it as soon as it's set, though pressures only change in a step or a jump, and a sensor's own fault only shows from its next sample.
 - A fault that's cleared is no longer listed, even while the error that it left is dying away.
 - Ice and a blockage on the same opening are both listed, and each narrows what the other leaves. A blockage doesn't change how fast the ice's severity grows or falls.
 - Faults are listed by passage and then by kind, with an airspeed sensor's pitot side first. The sensor's own come last: bias, drift, and then stuck.
 - Sealed air keeps its mass, so its pressure follows the line's temperature.
 - A part of a line that has no opening starts with outside air.
+- In a jump, a sealed part's air evens out among its chambers, at the new line temperature. An opening that's iced shut counts as sealed, even where it would thaw.
+- In a jump, any way through counts, however slight. A part whose only way out is a leak of 1e-300 takes the pressure that the leak faces, though no step could show that flow.
 - A tiny chamber with hundreds of wide passages may even out more slowly than their bores suggest, since flows are limited to keep rounding from emptying it.
 - Flows are solved to within 1% in each tick, so a climb sensor with almost no lag can flicker by a fraction of a percent.
 - A sudden change that starts a flow above Re 2,000 meets turbulent friction in that tick, even if the flow is slower by the tick's end.
@@ -40,3 +44,4 @@ None.
 - Giving a sensor settings, even the same ones again, takes a sample, and starts its period and its seed's draws again. It leaves the sensor's faults as they are.
 - A new rate of drift keeps the error that has built up, and rate 0 clears it.
 - A stuck sensor keeps its value through new settings, while its sample times go on. Once it's freed, it shows that value until its next sample, which is as if it had never stuck.
+- A sample that a jump takes is like any other. It has the sensor's bias, drift so far and rounding, and a stuck sensor keeps its value.
