@@ -21,3 +21,8 @@ pub fn ClimbMeter.follow(edit self, pressure: F64, seconds: F64) {
   @rate += ((altitude - @last_altitude) / seconds - @rate) * share_caught_up
   @last_altitude = altitude
 }
+
+// Has it show no climb, as if the chamber had always had this pressure.
+pub fn ClimbMeter.rest(edit self, pressure: F64) {
+  self = ClimbMeter.new(@chamber, @lag_seconds, pressure)
+}

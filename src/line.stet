@@ -6,7 +6,7 @@ import ./flight { Flight, Leg }
 import ./ice
 import ./passage { Passage }
 import ./plumbing { LineLayout, Plumbing }
-import ./reach { connected_chambers, is_connected }
+import ./reach { connected_chambers, find_regions, is_connected }
 import ./refusal { Refusal, check_index }
 import ./sealing { air_in, leads_out, stays_shut }
 
@@ -47,7 +47,7 @@ pub spec fn Line.is_healthy_build_of(self, layout: LineLayout) -> Bool {
 }
 
 pub fn Line.pressure(self, chamber: Int) -> F64 {
-  F64(@air[chamber]) / yoctograms_per_kg / @plumbing.capacity(chamber, @temperature)
+  F64(@air[chamber]) / yoctograms_per_kg / @capacity(chamber)
 }
 
 pub fn Line.add_climb_meter(edit self, sensor: Int, chamber: Int, lag_seconds: F64) {
@@ -176,6 +176,51 @@ pub spec fn Line.stays_sealed(self, part: [Int], leg: Leg) -> Bool {
     if leads_out(passage, part) { stays_shut(passage, @conditions[at], leg) }
   }
 }
+
+// Gives each chamber the air that it would end up with in this flight, if its faults stayed as they
+// are, and brings the climb meters to rest.
+pub fn Line.settle(edit self, flight: Flight) {
+  @temperature = flight.line_temperature
+  regions = find_regions(@plumbing.passages, @conditions, @air.size)
+  pressures =
+    @plumbing.settled_pressures(clear_bores(@plumbing, @conditions), flight.surroundings())
+  for region in regions {
+    if @has_way_out(region) { @fill(region, pressures) } else { @even_out(region) }
+  }
+
+  settled = @pressures()
+  for _, edit meter in @climb_meters { meter.rest(settled[meter.chamber]) }
+}
+
+fn Line.has_way_out(self, region: [Int]) -> Bool {
+  for at, passage in @plumbing.passages {
+    if passage is :tube(_) { continue }
+    if @conditions[at].is_open(passage) and region.has(passage.start()) { return true }
+  }
+
+  false
+}
+
+fn Line.fill(edit self, region: [Int], pressures: [F64]) {
+  for chamber in region {
+    @air[chamber] = yoctograms(pressures[chamber] * @capacity(chamber))
+  }
+}
+
+// Shares a sealed region's air among its chambers, so that they have one pressure. Each trades with
+// the largest, where what's left over from rounding matters least.
+fn Line.even_out(edit self, region: [Int]) {
+  largest = region.max_by(chamber => @capacity(chamber)) else panic("a region has a chamber")
+  kg = F64(region.sum(chamber => @air[chamber])) / yoctograms_per_kg
+  pressure = kg / region.sum(chamber => @capacity(chamber))
+  for chamber in region {
+    gain = yoctograms(pressure * @capacity(chamber)) - @air[chamber]
+    add_air(edit @air, chamber, gain)
+    add_air(edit @air, largest, -gain)
+  }
+}
+
+fn Line.capacity(self, chamber: Int) -> F64 { @plumbing.capacity(chamber, @temperature) }
 
 fn Line.tick(edit self, flight: Flight, seconds: F64) {
   @temperature = flight.line_temperature

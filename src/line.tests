@@ -128,3 +128,54 @@ test "a sealed line evens out inside, and keeps all of its air" {
   line.fly(Leg.new(freezing_cloud(0.0), freezing_cloud(9000.0), 40.0))
   expect line.air.sum() == trapped and line.pressure(0).is_near(line.pressure(2), 0.001)
 }
+
+test "a healthy line settles on just the air that a new one has" {
+  layout = line_of(3, [pitot_mouth(0), tube(0, 1, 0.001), tube(1, 2, 0.001), drain(2)])
+  flight = Flight { ..cruise(9000.0, 200.0), line_temperature: 250.0 }
+  var line = Line.new(layout, cruise(0.0))
+  line.settle(flight)
+  expect line == Line.new(layout, flight)
+}
+
+test "a sealed region settles on one pressure with all of its air, beside an open one" {
+  var layout =
+    line_of(4, [pitot_mouth(0), tube(0, 1, 0.001), tube(1, 2, 0.001), tube(2, 3), drain(3)])
+  layout.chambers[1].volume = 1e-3
+  var line = Line.new(layout, freezing_cloud(0.0))
+  expect line.pressure(0) > line.pressure(2) + 3000.0
+
+  line.set_heater(0, false)
+  line.set_severity(0, :ice, 1.0)
+  line.set_severity(3, :blockage, 1.0)
+  flight = Flight { ..freezing_cloud(9000.0), line_temperature: 250.0 }
+  var flown = copy line
+  flown.fly(Leg.new(flight, flight, 60.0))
+
+  trapped = line.air[..3].sum()
+  line.settle(flight)
+  expect line.air[..3].sum() == trapped
+  for chamber in 0..4 {
+    expect line.pressure(chamber).is_near(flown.pressure(chamber), 1e-4)
+  }
+}
+
+test "a tiny chamber isn't left with the rounding of a huge one's air" {
+  var layout = line_of(3, [tube(0, 1, 1e-6), tube(1, 2, 1e-6)])
+  for chamber, volume in [1e-7, 1.0, 1e-7] { layout.chambers[chamber].volume = volume }
+  var line = Line.new(layout, cruise(1000.0 * F64(each(0..10))))
+  line.settle(Flight { ..cruise(0.0), line_temperature: 333.0 })
+  for chamber in [0, 2] {
+    expect line.pressure(chamber).is_near(line.pressure(1), 1e-9)
+  }
+}
+
+test "settling brings a climb meter to rest" {
+  var line = Line.new(line_of(1, [static_port(0)]), cruise(0.0))
+  line.add_climb_meter(7, 0, 2.0)
+  line.fly(Leg.new(cruise(0.0), cruise(20.0), 2.0))
+  line.settle(cruise(5000.0))
+  expect line.climb_rate(7) == 0.0
+
+  line.fly(Leg.new(cruise(5000.0), cruise(5020.0), 2.0))
+  expect line.climb_rate(7).is_near(6.32, 0.02)
+}

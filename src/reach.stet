@@ -63,3 +63,26 @@ pub fn connected_chambers(
     }
   }
 }
+
+// Splits a line into regions. A region is a chamber, and all the others that air can get to from
+// it.
+pub fn find_regions(
+  passages: [Passage],
+  conditions: [Condition],
+  chamber_count: Int,
+) -> List<List<Int>> {
+  var regions = List<List<Int>>(), is_placed = List.filled(chamber_count, false)
+  for start in 0..chamber_count {
+    if is_placed[start] { continue }
+    var region = List<Int>()
+    for chamber, is_reached in connected_chambers(passages, conditions, chamber_count, start) {
+      if not is_reached { continue }
+      region.push(chamber)
+      is_placed[chamber] = true
+    }
+
+    regions.push(region)
+  }
+
+  regions
+}
