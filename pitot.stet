@@ -27,9 +27,10 @@ pub type System {
 // Calibrated airspeed in m/s, pressure altitude in m, or climb rate in m/s.
 pub data Reading {
   indicated: F64,  // What the latest sample shows.
-  true_value: F64,  // What a perfect instrument would show. A climb rate is that of the last step.
+  // What a perfect instrument would show. A climb rate is that of the last step, or 0 after a jump.
+  true_value: F64,
   faults: List<Fault>,  // The active faults that can reach this sensor.
-  sample_time: F64,  // When that sample was due, in seconds since the system was made.
+  sample_time: F64,     // When that sample was due, in seconds since the system was made.
 }
 
 // Makes a healthy system that has settled in level flight. It keeps its own copy of the layout.
@@ -185,6 +186,21 @@ fn fly_lines(edit lines: [Line], leg: Leg, tick: Int) {
   }
 
   for edit line in lines { line.fly_tick(leg, tick) }
+}
+
+// Puts the aircraft in level flight at this point, with its lines settled. It takes no time, and
+// leaves every fault and setting as it is.
+export fn System.jump(edit self, flight: Flight) fails Refusal {
+  flight.check()
+  for edit line in @lines { line.settle(flight) }
+  for at, edit sampler in @samplers {
+    if sampler.due_in_jump(@stopwatch.seconds()) is some(due) {
+      sampler.sample(at, due, @sensors[at].measure(at, @lines))
+    }
+  }
+
+  @flight = flight
+  @true_climb_rate = 0.0
 }
 
 // Starts, changes or clears a fault. A severity of 0 is healthy, and FaultKind gives the ranges.

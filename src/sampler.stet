@@ -7,7 +7,7 @@ import ./refusal { Refusal, check_range, check_zero_or_range }
 
 // How a sensor samples. Sizes are in Pa, or in m/s for a climb sensor. All are 0 at first.
 pub data SensorSettings {
-  period: F64 = 0.0,      // From 0.001 to 3,600 s, or 0 to sample at each step's end.
+  period: F64 = 0.0,      // From 0.001 to 3,600 s, or 0 to sample as each step or jump ends.
   resolution: F64 = 0.0,  // From 0.000001 to 10,000, or 0 for no rounding.
   noise: F64 = 0.0,       // A standard deviation, from 0 to 10,000. Any noise needs a period.
   seed: u64 = 0,          // Sensors with equal seeds still have independent noise.
@@ -110,6 +110,11 @@ pub fn Sampler.last_due(self, end: F64) -> Due? {
   number = periods.floor().to_int() else panic("no flight lasts for millions of years")
   if number <= @latest.number { return none }
   Due { number, time: @configured_at + F64(number) * @settings.period }
+}
+
+// A jump takes no time, so only a sensor with no period has a sample in it.
+pub fn Sampler.due_in_jump(self, now: F64) -> Due? {
+  if @settings.period == 0.0 { @last_due(now) } else { none }
 }
 
 pub fn Sampler.sample(edit self, sensor: Int, due: Due, measure: F64) {

@@ -18,7 +18,7 @@ pub const pitot_tap = Tap { line: 1, chamber: 0 }
 pub const speed = 2
 pub const climb = 3
 
-const panel: [Sensor; 4] = [
+pub const panel: [Sensor; 4] = [
   :altitude(static_tap),
   :altitude(static_tap),
   :airspeed(AirspeedSensor { pitot_tap, static_tap }),
@@ -30,7 +30,7 @@ pub fn aircraft() -> System {
   System.new([line_of(1, [static_port(0), fitting]), line_of(1, [pitot_mouth(0)])], panel, level)
 }
 
-fn expect_sample(system: System, sensor: Int, indicated: F64, time: F64) {
+pub fn expect_sample(system: System, sensor: Int, indicated: F64, time: F64) {
   reading = system.read(sensor)
   expect reading.indicated.is_near(indicated, if sensor < speed { 0.1 } else { 0.02 })
   expect reading.sample_time.is_near(time, 1e-6)
