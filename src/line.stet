@@ -182,14 +182,36 @@ pub spec fn Line.stays_sealed(self, part: [Int], leg: Leg) -> Bool {
 pub fn Line.settle(edit self, flight: Flight) {
   @temperature = flight.line_temperature
   regions = find_regions(@plumbing.passages, @conditions, @air.size)
-  pressures =
-    @plumbing.settled_pressures(clear_bores(@plumbing, @conditions), flight.surroundings())
+  pressures = @plumbing.settled_pressures(@settling_bores(regions), flight.surroundings())
   for region in regions {
     if @has_way_out(region) { @fill(region, pressures) } else { @even_out(region) }
   }
 
   settled = @pressures()
   for _, edit meter in @climb_meters { meter.rest(settled[meter.chamber]) }
+}
+
+// A leak this slight is nothing beside any tube or opening, but a float still holds its flow.
+const slight_leak = 1e-70
+
+// Returns bores that lead to the same pressures as the real ones do. If all of a region's leaks are
+// slighter than `slight_leak`, only their proportions matter, so they're widened together.
+fn Line.settling_bores(self, regions: [List<Int>]) -> List<F64> {
+  var conditions = copy @conditions
+  for region in regions {
+    var leaking = List<Int>()
+    for at, passage in @plumbing.passages {
+      if @conditions[at].leak > 0.0 and region.has(passage.start()) { leaking.push(at) }
+    }
+
+    worst = leaking.map(at => @conditions[at].leak).max() else continue
+    if worst >= slight_leak { continue }
+    for at in leaking {
+      conditions[at].leak = conditions[at].leak / worst * slight_leak
+    }
+  }
+
+  clear_bores(@plumbing, conditions)
 }
 
 fn Line.has_way_out(self, region: [Int]) -> Bool {

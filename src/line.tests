@@ -1,4 +1,4 @@
-import ./passage { Opening }
+import ./passage { LeakSite, Opening }
 import ./refusal { Refusal }
 import ./samples {
   cabin_fitting, cruise, drain, freezing_cloud, line_of, pitot_mouth, static_port, tube,
@@ -178,4 +178,54 @@ test "settling brings a climb meter to rest" {
 
   line.fly(Leg.new(cruise(5000.0), cruise(5020.0), 2.0))
   expect line.climb_rate(7).is_near(6.32, 0.02)
+}
+
+test "a line settles through the narrowest opening and tube that there can be" {
+  mouth = Passage.opening(Opening { chamber: 0, faces: :oncoming, bore: 1e-6, length: 1000.0 })
+  var layout = line_of(2, [mouth, tube(0, 1, 1e-6, 1000.0)])
+  layout.chambers[1].volume = 1.0
+  var line = Line.new(layout, cruise(0.0))
+  almost = 1.0 - F64.epsilon() / 2.0
+  line.set_severity(0, :ice, almost)
+  for passage in 0..2 { line.set_severity(passage, :blockage, almost) }
+
+  flight = cruise(32_000.0)
+  line.settle(flight)
+  for chamber in 0..2 {
+    expect line.pressure(chamber).is_near(flight.surroundings().oncoming, 1e-6)
+  }
+}
+
+// The last is the least float that there is.
+const slight_leaks = [1e-9, 1e-30, 0.7e-70, 1e-100, 1e-300, F64.from_bits(1)]
+
+test "a line settles through the slightest leak, even beside a region with a large one" {
+  var line = Line.new(line_of(3, [tube(0, 1), cabin_fitting(1), cabin_fitting(2)]), cruise(0.0))
+  line.set_severity(1, :leak, each(slight_leaks))
+  line.set_severity(2, :leak, 1.0)
+  line.settle(cruise(9000.0))
+  for chamber in 0..3 { expect line.pressure(chamber).is_near(80_000.0, 1e-6) }
+}
+
+test "of two slight leaks, one that's twice as wide counts eight times as much" {
+  outward = Passage.leak_site(LeakSite { chamber: 0, faces: :outside, bore: 0.001 })
+  var line = Line.new(line_of(1, [outward, cabin_fitting(0)]), cruise(0.0))
+  severity = each(slight_leaks)
+  line.set_severity(0, :leak, severity)
+  line.set_severity(1, :leak, 2.0 * severity)
+  line.settle(cruise(0.0))
+
+  // A creeping flow goes by the cube of a hole's bore, and the difference of the squared pressures.
+  expected = ((101_325.0 * 101_325.0 + 8.0 * 80_000.0 * 80_000.0) / 9.0).sqrt()
+  expect line.pressure(0).is_near(expected, 0.001)
+}
+
+test "the slightest leak counts for nothing beside the narrowest opening" {
+  port = Passage.opening(Opening { chamber: 0, faces: :outside, bore: 1e-6, length: 1000.0 })
+  site = Passage.leak_site(LeakSite { chamber: 0, faces: :cabin, bore: 0.025 })
+  var line = Line.new(line_of(1, [port, site]), cruise(5000.0))
+  for kind in [FaultKind.ice, :blockage] { line.set_severity(0, kind, 1.0 - F64.epsilon() / 2.0) }
+  line.set_severity(1, :leak, 1e-300)
+  line.settle(cruise(0.0))
+  expect line.pressure(0).is_near(101_325.0, 1e-6)
 }

@@ -119,11 +119,12 @@ pub fn Plumbing.flows(
   })
 }
 
-// This has to dwarf any line's lag, and one chamber behind one tube can lag by 1e21 seconds.
-const settling_seconds = 1e50
+// This has to dwarf any line's lag, and one chamber behind the slightest leak that's settled can
+// lag by 1e222 seconds.
+const settling_seconds = 1e250
 
-// Returns the pressures that a line ends up with in steady surroundings. A part that has no
-// opening is filled with outside air.
+// Returns the pressures that a line ends up with in steady surroundings. A part that has no way out
+// is filled with outside air.
 pub fn Plumbing.settled_pressures(self, bores: [F64], around: Surroundings) -> List<F64> {
   pressures = List.filled(@volumes.size, around.outside)
   (_, changes) = @solve(bores, pressures, around, settling_seconds, tolerance: 0.0)
