@@ -7,7 +7,7 @@ import /src/flight { Air, Flight }
 import /src/passage { LeakSite, Opening, Passage }
 import /src/plumbing { Chamber, LineLayout }
 import /src/sampler { SensorSettings }
-import /src/samples { cruise, line_of, tube }
+import /src/samples { any_scale, cruise, line_of, tube }
 import /src/sensor { AirspeedSensor, ClimbSensor, Sensor, Tap }
 
 const chamber_count = 4
@@ -304,6 +304,94 @@ test "a sensor's settings and faults leave its reading finite, and change nothin
       tap = Tap { line: 0, chamber }
       expect changed.pressure(tap) == spared.pressure(tap)
     }
+  }
+}
+
+test "after a jump, level flight leaves the pressures where they are, unless the ice changes" (
+  seed: u32,
+) {
+  var rng = random.new(seed)
+  layout = any_layout(edit rng)
+  faults = possible_faults(layout.passages)
+  var system = System.new([layout], sensors_at(0), any_flight(edit rng))
+  for _ in 0..30 {
+    set_any_fault(edit rng, edit system, layout.passages)
+    flight = any_flight(edit rng)
+    before = faults.map(fault => system.severity(fault))
+    system.jump(flight)
+    expect faults.map(fault => system.severity(fault)) == before
+    for sensor in 0..3 { expect system.read(sensor).indicated.is_finite() }
+
+    jumped = copy system
+    system.step(flight, pick(edit rng, [1e-6, 0.005, 0.1]))
+    has_same_ice = faults.map(fault => system.severity(fault)) == before
+    for chamber in 0..chamber_count {
+      tap = Tap { line: 0, chamber }
+      expect 149.0 < jumped.pressure(tap) < 9.4e6
+      if has_same_ice {
+        expect (system.pressure(tap) / jumped.pressure(tap)).is_near(1.0, 1e-7)
+      }
+    }
+  }
+}
+
+test "a fault that isn't listed makes no difference to a jump" (seed: u32) {
+  var rng = random.new(seed)
+  layout = any_layout(edit rng)
+  var spared = System.new([layout], sensors_at(0) + sensors_at(2), any_flight(edit rng))
+  for _ in 0..12 { set_any_fault(edit rng, edit spared, layout.passages) }
+  for at, passage in layout.passages {
+    if passage is :tube(_) and rng.below(2) == 0 {
+      spared.set_fault(Fault { kind: :blockage, line: 0, passage: at }, 1.0)
+    }
+  }
+
+  flight = any_flight(edit rng)
+  var expected = copy spared
+  expected.jump(flight)
+  for fault in possible_faults(layout.passages) {
+    if spared.severity(fault) > 0.0 { continue }
+    var faulty = copy spared
+    faulty.set_fault(fault, pick(edit rng, [1e-300, 0.5, 1.0]))
+    faulty.jump(flight)
+    for sensor in 0..6 {
+      reading = faulty.read(sensor)
+      expect reading.faults.has(fault) or reading == expected.read(sensor)
+    }
+  }
+}
+
+// Three hundred chambers in a row, with tubes across, and a few ways out.
+test "a long line is settled after a jump" (seed: u32) {
+  var rng = random.new(seed)
+  count = 300
+  var passages = List<Passage>()
+  for at in 1..count {
+    (bore, length) = (any_scale(edit rng, 1e-4, 0.025), any_scale(edit rng, 1e-3, 10.0))
+    passages.push(tube(at - 1, at, bore, length))
+    if rng.below(30) == 0 { passages.push(tube(rng.below(at), at, bore, length)) }
+  }
+
+  first_site = passages.size
+  passages += Air.all.map(faces => Passage.leak_site(LeakSite {
+    chamber: rng.below(count),
+    faces,
+    bore: 0.025,
+  }))
+
+  chambers = List.filled(count, Chamber { volume: 1e-7 })
+  var system = System.new([LineLayout { chambers, passages }], [], any_flight(edit rng))
+  for passage in first_site..passages.size {
+    system.set_fault(Fault { kind: :leak, line: 0, passage }, any_scale(edit rng, 0.01, 1.0))
+  }
+
+  flight = any_flight(edit rng)
+  system.jump(flight)
+  jumped = copy system
+  system.step(flight, 0.05)
+  for chamber in 0..count {
+    tap = Tap { line: 0, chamber }
+    expect (system.pressure(tap) / jumped.pressure(tap)).is_near(1.0, 1e-7)
   }
 }
 

@@ -304,6 +304,59 @@ test "any line starts where the model would stay" (seed: u32) {
   for chamber, pressure in settled { expect pressure.is_near(model.pressures[chamber], 10.0) }
 }
 
+// Here ice neither grows nor melts.
+fn any_still_weather(edit rng: random.Rng) -> Flight {
+  Flight { ..any_flight(edit rng), air_temperature: 190.0, liquid_water: 0.0 }
+}
+
+test "after a jump, the model's flows into each chamber balance, whatever the faults" (seed: u32) {
+  var rng = random.new(seed)
+  (layout, first) = (any_layout(edit rng), any_flight(edit rng))
+  var system = System.new([layout], [], first)
+  var model = Model.new(layout, pressures_in(system), first)
+  for _ in 0..10 {
+    change_any_passage(edit rng, edit system, edit model, layout.passages)
+    model.flight = any_flight(edit rng)
+    system.jump(model.flight)
+
+    // The model's pressures are good to within 1 Pa.
+    for chamber in 0..3 {
+      expect model.inflows(chamber, pressures_in(system), -1.0).sum() >= 0.0
+      expect model.inflows(chamber, pressures_in(system), 1.0).sum() <= 0.0
+    }
+  }
+}
+
+test "a jump gives the pressures that holding its point does, also in sealed parts" (seed: u32) {
+  var rng = random.new(seed), layout = any_layout(edit rng)
+
+  // These are small enough to settle in seconds.
+  for edit chamber in layout.chambers { chamber.volume /= 1000.0 }
+  var held = System.new([layout], [], any_still_weather(edit rng))
+  for _ in 0..2 {
+    for at, passage in layout.passages {
+      (narrowed, is_shut) = (0.2 * rng.float(), rng.below(2) == 0)
+      if passage is :leak_site(_) {
+        held.set_fault(
+          Fault { kind: :leak, passage: at },
+          if is_shut { 0.0 } else { 1.0 - narrowed },
+        )
+      } else {
+        kind: FaultKind = if passage is :opening(_) and at % 2 == 0 { :ice } else { :blockage }
+        held.set_fault(Fault { kind, passage: at }, if is_shut { 1.0 } else { narrowed })
+      }
+    }
+
+    flight = any_still_weather(edit rng)
+    var jumped = copy held
+    jumped.jump(flight)
+    for seconds in [0.005, 5.0] { held.step(flight, seconds) }
+    for chamber, pressure in pressures_in(jumped) {
+      expect pressure.is_near(pressures_in(held)[chamber], 0.001)
+    }
+  }
+}
+
 test "one long step gives what many short ones do" (seed: u32) {
   var rng = random.new(seed)
   (layout, from, to) = (any_layout(edit rng), any_flight(edit rng), any_flight(edit rng))
@@ -351,9 +404,7 @@ test "however sudden a fault, a chamber gains or loses just what its passages ca
 ) {
   var rng = random.new(seed)
   layout = any_layout(edit rng, :mixed)
-
-  // Here ice neither grows nor melts.
-  flight = Flight { ..any_flight(edit rng), air_temperature: 190.0, liquid_water: 0.0 }
+  flight = any_still_weather(edit rng)
   var system = System.new([layout], [], flight)
   var model = Model.new(layout, pressures_in(system), flight)
   for _ in 0..20 {

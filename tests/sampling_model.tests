@@ -124,6 +124,16 @@ fn Bench.step(edit self, flight: Flight, beats: Int) {
   @flight = flight
 }
 
+fn Bench.jump(edit self, flight: Flight) {
+  @perfect.jump(flight)
+  for sensor, edit model in @models {
+    if model.settings.period == 0.0 { model.sample(@now, [measure(@perfect, sensor)]) }
+  }
+
+  @system.jump(flight)
+  @flight = flight
+}
+
 // A third of these are 0.
 fn any_size(edit rng: random.Rng, limit: F64) -> F64 {
   if rng.below(3) == 0 { 0.0 } else { limit * (2.0 * rng.float() - 1.0) }
@@ -160,8 +170,8 @@ fn Bench.change_any_sensor(edit self, edit rng: random.Rng) {
 
 test "every sensor follows the model, through any calls" (seed: u32) {
   var rng = random.new(seed), bench = Bench.new()
-  for _ in 0..40 {
-    match rng.below(8) {
+  for _ in 0..45 {
+    match rng.below(9) {
       0 => {
         severity = any_size(edit rng, 0.3).abs()
         bench.system.set_fault(leak, severity)
@@ -171,6 +181,7 @@ test "every sensor follows the model, through any calls" (seed: u32) {
         flight = cruise(5000.0 + any_size(edit rng, 20.0), 100.0 + any_size(edit rng, 10.0))
         bench.step(flight, 1 + rng.below(40))
       }
+      4 => bench.jump(cruise(5000.0 + any_size(edit rng, 20.0), 100.0 + any_size(edit rng, 10.0)))
       else => bench.change_any_sensor(edit rng)
     }
 
