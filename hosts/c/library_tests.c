@@ -195,6 +195,28 @@ static void test_a_refusal_leaves_every_reading_and_later_sample(void) {
   pitot_drop_System(&refused);
 }
 
+static void test_a_jump_settles_a_slow_line_unless_it_is_refused(void) {
+  pitot_System system = aircraft_new(cruise(5000));
+  pitot_Fault kink = {.kind = pitot_FaultKind_blockage, .line = MAIN_STATIC, .passage = STATIC_TUBE};
+  or_exit(pitot_System_set_fault(&system, &kink, 0.98));
+
+  pitot_Flight higher = cruise(10000), too_high = cruise(32001), no_speed = cruise(0);
+  no_speed.true_airspeed = NAN;
+  or_exit(pitot_System_jump(&system, &higher));
+  expect_refusal(pitot_System_jump(&system, &too_high),
+                 "altitude is 32001, but must be from -2000 to 32000");
+  expect_refusal(pitot_System_jump(&system, &no_speed),
+                 "true_airspeed is NaN, but must be from 0 to 1000");
+
+  for (int channel = 0; channel < CHANNEL_COUNT; channel++) {
+    pitot_Reading reading = aircraft_read(&system, channel, ALTITUDE);
+    assert(fabs(reading.indicated - 10000) < 1e-4 && reading.true_value == 10000);
+    assert(reading.sample_time == 0 && reading.faults.size == (channel == STANDBY ? 0 : 1));
+    pitot_drop_Reading(&reading);
+  }
+  pitot_drop_System(&system);
+}
+
 // Makes and frees a system of one chamber, and says how the call that made it ended.
 static pitot_TryStatus try_making(pitot_Passage passage, pitot_Sensor sensor) {
   pitot_Chamber cavity = {.volume = 100e-6};
@@ -254,5 +276,6 @@ int main(void) {
   test_a_bad_number_is_refused_with_a_message();
   test_a_stuck_sensor_holds_its_value_and_lists_its_faults();
   test_a_refusal_leaves_every_reading_and_later_sample();
+  test_a_jump_settles_a_slow_line_unless_it_is_refused();
   test_an_unknown_constant_stops_only_its_call();
 }
