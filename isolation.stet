@@ -51,6 +51,13 @@ pub fn a_step_leaves_them_alike(
   b.step(flight, seconds)
 }
 
+pub fn a_jump_leaves_them_alike(sensor: Int, edit a: System, edit b: System, flight: Flight) {
+  claim if succeeds and are_alike_for(sensor, old a, old b) { are_alike_for(sensor, a, b) }
+
+  a.jump(flight)
+  b.jump(flight)
+}
+
 pub fn a_fault_leaves_them_alike(
   sensor: Int,
   edit a: System,

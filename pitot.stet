@@ -9,7 +9,7 @@ import ./src/line { Line }
 import ./src/passage { Passage }
 import ./src/plumbing { LineLayout, has_no_tiny_chamber, is_valid_layout }
 import ./src/refusal { Refusal, check_index, check_range }
-import ./src/sampler { Sampler, SensorSettings }
+import ./src/sampler { Due, Sampler, SensorSettings }
 import ./src/sealing { air_in }
 import ./src/sensor { Sensor, Tap }
 import ./src/stopwatch { Stopwatch }
@@ -191,6 +191,42 @@ fn fly_lines(edit lines: [Line], leg: Leg, tick: Int) {
 // Puts the aircraft in level flight at this point, with its lines settled. It takes no time, and
 // leaves every fault and setting as it is.
 export fn System.jump(edit self, flight: Flight) fails Refusal {
+  claim succeeds == is_valid_flight(flight)
+  claim if fails { identical(self, old self) }
+
+  // It takes no time, and records level flight at this point.
+  claim identical(@stopwatch, old @stopwatch)
+  claim if succeeds {
+    identical(@flight, flight) and identical(@true_climb_rate, 0.0)
+  }
+
+  // It leaves the sensors, their settings and faults, ice, blockages, leaks and heater switches as
+  // they were.
+  claim identical(@sensors, old @sensors)
+  claim every at, sampler in old @samplers { is_kept(sampler, @samplers[at]) }
+  claim @lines.size == old @lines.size
+  claim every at, line in old @lines { @lines[at].has_conditions_of(line) }
+
+  // What becomes of a line depends only on that line and the point.
+  claim if succeeds {
+    every at, line in old @lines { identical(line.settled(flight), @lines[at]) }
+  }
+
+  // A sensor with no period samples its settled lines now. Any other is left just as it was, and so
+  // are the times and the noise of its later samples.
+  claim if succeeds {
+    every at, sampler in old @samplers {
+      identical(@sampler_after_jump(at, sampler), @samplers[at])
+    }
+  }
+
+  // **Trapped air.** Any set of chambers whose ways out are all shut keeps exactly the air it had.
+  claim every at, line in old @lines {
+    every part: List<Int> {
+      if line.is_sealed(part) { air_in(part, @lines[at].air) == air_in(part, line.air) }
+    }
+  }
+
   flight.check()
   for edit line in @lines { line.settle(flight) }
   for at, edit sampler in @samplers {

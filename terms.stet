@@ -129,3 +129,22 @@ spec fn has_flown(first: Line, line: Line, leg: Leg, ticks: Int) -> Bool {
       }
     }
 }
+
+// Returns what a jump makes of a sensor's sampler, in a system whose lines it has settled.
+spec fn System.sampler_after_jump(self, sensor: Int, before: Sampler) -> Sampler? {
+  if before.settings.period != 0.0 { return before }
+  due = Due { number: before.latest.number + 1, time: @stopwatch.seconds() }
+  before.sampled(sensor, due, try @measure_now(sensor))
+}
+
+spec fn System.measure_now(self, sensor: Int) -> F64? {
+  match @sensors[sensor] {
+    :airspeed(taps) => (try @pressure_now(taps.pitot_tap)) - (try @pressure_now(taps.static_tap))
+    :altitude(tap) => @pressure_now(tap)
+    :climb_rate(climb) => (try @lines.get(climb.tap.line)).climb_rate(sensor)
+  }
+}
+
+spec fn System.pressure_now(self, tap: Tap) -> F64? {
+  (try @lines.get(tap.line)).pressure(tap.chamber)
+}

@@ -6,9 +6,9 @@ import ./flight { Flight, Leg }
 import ./ice
 import ./passage { Passage }
 import ./plumbing { LineLayout, Plumbing }
-import ./reach { connected_chambers, find_regions, is_connected }
+import ./reach { connected_chambers, find_regions, is_connected, is_joined, is_wall }
 import ./refusal { Refusal, check_index }
-import ./sealing { air_in, leads_out, stays_shut }
+import ./sealing { air_in, is_on_one_side, is_shut, leads_out, stays_shut }
 
 // A yoctogram is less than a molecule, so that no flow that matters is rounded away.
 const yoctograms_per_kg = 1e27
@@ -180,15 +180,55 @@ pub spec fn Line.stays_sealed(self, part: [Int], leg: Leg) -> Bool {
 // Gives each chamber the air that it would end up with in this flight, if its faults stayed as they
 // are, and brings the climb meters to rest.
 pub fn Line.settle(edit self, flight: Flight) {
+  claim @has_conditions_of(old self)
+
+  // **Trapped air.** Any set of chambers whose ways out are all shut keeps exactly the air it had.
+  claim every part: List<Int> {
+    if (old self).is_sealed(part) { air_in(part, @air) == air_in(part, old @air) }
+  }
+
   @temperature = flight.line_temperature
   regions = find_regions(@plumbing.passages, @conditions, @air.size)
   pressures = @plumbing.settled_pressures(@settling_bores(regions), flight.surroundings())
   for region in regions {
+    invariant @has_conditions_of(old self) and @air.size == old @air.size
+    invariant every part: List<Int> {
+      if (old self).is_sealed(part) { air_in(part, @air) == air_in(part, old @air) }
+    }
+
+    prove every part: List<Int> {
+      if (old self).is_sealed(part) { @is_sealed(part) and is_on_one_side(region, part) }
+    } by {
+      sealing_splits_no_region(self, region, part)
+    }
+
     if @has_way_out(region) { @fill(region, pressures) } else { @even_out(region) }
   }
 
   settled = @pressures()
   for _, edit meter in @climb_meters { meter.rest(settled[meter.chamber]) }
+}
+
+// The edge of a sealed part is a wall, so it can't run through a region.
+proof fn sealing_splits_no_region(line: Line, region: [Int], part: [Int]) {
+  require is_joined(line.plumbing.passages, line.conditions, line.air.size, region)
+
+  claim if line.is_sealed(part) { is_on_one_side(region, part) }
+
+  sides = range_list(0, line.air.size).map(chamber => part.has(chamber))
+  prove if line.is_sealed(part) { is_wall(line.plumbing.passages, line.conditions, sides) }
+}
+
+// This is `settle` for claims.
+pub fn Line.settled(self, flight: Flight) -> Line? {
+  var line = copy self
+  line.settle(flight)
+  line
+}
+
+// Says whether two lines have the same parts, faults and heater switches.
+pub spec fn Line.has_conditions_of(self, other: Line) -> Bool {
+  identical(@plumbing, other.plumbing) and identical(@conditions, other.conditions)
 }
 
 // A leak this slight is nothing beside any tube or opening, but a float still holds its flow.
@@ -215,6 +255,10 @@ fn Line.settling_bores(self, regions: [List<Int>]) -> List<F64> {
 }
 
 fn Line.has_way_out(self, region: [Int]) -> Bool {
+  claim every part: List<Int> {
+    if @is_sealed(part) and every chamber in region { part.has(chamber) } { not result }
+  }
+
   for at, passage in @plumbing.passages {
     if passage is :tube(_) { continue }
     if @conditions[at].is_open(passage) and region.has(passage.start()) { return true }
@@ -224,6 +268,12 @@ fn Line.has_way_out(self, region: [Int]) -> Bool {
 }
 
 fn Line.fill(edit self, region: [Int], pressures: [F64]) {
+  claim every part: List<Int> {
+    if every chamber in region { not part.has(chamber) } {
+      air_in(part, @air) == air_in(part, old @air)
+    }
+  }
+
   for chamber in region {
     @air[chamber] = yoctograms(pressures[chamber] * @capacity(chamber))
   }
@@ -232,6 +282,10 @@ fn Line.fill(edit self, region: [Int], pressures: [F64]) {
 // Shares a sealed region's air among its chambers, so that they have one pressure. Each trades with
 // the largest, where what's left over from rounding matters least.
 fn Line.even_out(edit self, region: [Int]) {
+  claim every part: List<Int> {
+    if is_on_one_side(region, part) { air_in(part, @air) == air_in(part, old @air) }
+  }
+
   largest = region.max_by(chamber => @capacity(chamber)) else panic("a region has a chamber")
   kg = F64(region.sum(chamber => @air[chamber])) / yoctograms_per_kg
   pressure = kg / region.sum(chamber => @capacity(chamber))
@@ -274,9 +328,9 @@ fn Line.move_air(edit self, flows: [F64]) {
   }
 }
 
-spec fn Line.is_sealed(self, part: [Int]) -> Bool {
+pub spec fn Line.is_sealed(self, part: [Int]) -> Bool {
   every at, passage in @plumbing.passages {
-    if leads_out(passage, part) { not @conditions[at].is_open(passage) }
+    if leads_out(passage, part) { is_shut(passage, @conditions[at]) }
   }
 }
 

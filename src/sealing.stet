@@ -18,6 +18,19 @@ pub spec fn leads_out(passage: Passage, part: [Int]) -> Bool {
   }
 }
 
+// Says whether some chambers are all inside a part, or all outside it.
+pub spec fn is_on_one_side(chambers: [Int], part: [Int]) -> Bool {
+  every chamber in chambers { part.has(chamber) == part.has(chambers[0]) }
+}
+
+pub spec fn is_shut(passage: Passage, condition: Condition) -> Bool {
+  match passage {
+    :tube(_) => condition.blockage >= 1.0
+    :leak_site(_) => condition.leak <= 0.0
+    :opening(_) => condition.blockage >= 1.0 or condition.ice >= 1.0
+  }
+}
+
 // Says whether a passage that begins a leg in this condition is shut for all of it.
 pub spec fn stays_shut(passage: Passage, condition: Condition, leg: Leg) -> Bool {
   match passage {
