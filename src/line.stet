@@ -191,11 +191,6 @@ pub fn Line.settle(edit self, flight: Flight) {
   regions = find_regions(@plumbing.passages, @conditions, @air.size)
   pressures = @plumbing.settled_pressures(@settling_bores(regions), flight.surroundings())
   for region in regions {
-    invariant @has_conditions_of(old self) and @air.size == old @air.size
-    invariant every part: List<Int> {
-      if (old self).is_sealed(part) { air_in(part, @air) == air_in(part, old @air) }
-    }
-
     prove every part: List<Int> {
       if (old self).is_sealed(part) { @is_sealed(part) and is_on_one_side(region, part) }
     } by {

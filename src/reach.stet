@@ -54,8 +54,6 @@ pub fn connected_chambers(
 
     var has_spread = false
     for at, passage in passages {
-      invariant every done in 0..at { is_within(passages[done], chamber_count) }
-
       // A pass that reaches nothing new has found no open tube out of what's been reached.
       invariant has_spread
         or every done in 0..at { keeps_to_one_side(passages[done], conditions[done], reached) }
