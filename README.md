@@ -80,12 +80,29 @@ A **line** is some **chambers**, which hold air, and some **passages**. Any numb
 |-|-|
 | `new` | Makes a healthy, settled system, with its heaters on |
 | `step` | Flies steadily to the next point of your path |
+| `jump` | Goes at once to level flight at another point, with the lines settled |
 | `set_fault`, `severity` | Set or get a fault's severity, which for a passage is from 0 to 1. Ice also grows and melts by itself |
 | `set_heater` | Switches an opening's heater |
 | `configure_sensor` | Gives a sensor its period, resolution, noise and seed |
 | `read`, `pressure` | Read a sensor, or a chamber's pressure |
 
 Free each system, reading and refusal with its `pitot_drop_…` function. A bad number or index is refused with a message, but a `kind` or a `faces` that isn't one of the header's constants aborts the program, unless the call is inside `pitot_TRY`.
+
+## Jumping
+
+To try one set of faults at many heights and speeds, jump to each point, given as you give one to a step. You can jump at any time, also to where you already are.
+
+```c
+flight.altitude = 10000;
+flight.true_airspeed = 220;
+if (pitot_System_jump(system, &flight).kind != pitot_NothingOrRefusal_ok) return 1;
+```
+
+- The aircraft is at once in level flight there, and the next step starts from that point. The true climb rate is 0, and so is every climb sensor's lagged rate.
+- Each chamber has the pressure that holding that point would bring it to in the end, however long that would take, with the ice and the other faults as they are now. A sealed part keeps its air, evened out among its chambers at the new line temperature.
+- It takes no time, so no drift builds up, and no ice grows or melts. Faults, heater switches and settings stay as they are.
+- A sensor with period 0 samples as the jump ends. One with a period shows its latest sample until the next falls due, when it would have anyway.
+- A point that a step would refuse is refused, and changes nothing.
 
 ## Sensors
 
@@ -103,7 +120,7 @@ if (pitot_System_set_fault(system, &drift, 5).kind != pitot_NothingOrRefusal_ok)
 
 | Setting, 0 at first | Range | What it does |
 |-|-|-|
-| `period` | 0, or 0.001 to 3,600 s | The sensor samples as it's given settings and each period after, measuring within 5 ms of that moment. With 0, it samples then and at each step's end |
+| `period` | 0, or 0.001 to 3,600 s | The sensor samples as it's given settings and each period after, measuring within 5 ms of that moment. With 0, it samples then and at the end of each step or jump |
 | `resolution` | 0, or 0.000001 to 10,000 | With 0, there's no rounding |
 | `noise` | 0 to 10,000 | The standard deviation of normal noise, independent between samples and between sensors. It needs a period |
 | `seed` | Any 64 bits | A draw depends only on this, the sensor's number, and how many samples have fallen due since the settings were given |
@@ -133,13 +150,14 @@ These hold for every layout, in every call that returns. Each says where its pro
 
 - Faults and heaters on lines that a sensor doesn't tap never change its indicated value, its sample time or its true value, by even one bit. That a completely blocked tube protects the readings beyond it, on the same line, is only tested.
 - A sensor's settings and faults never change the air in a line, a true value, or another sensor's reading, by even one bit.
-- A stuck sensor keeps showing one value, through steps, new settings and other faults. That its sample times go on, and what it shows once it's freed, are only tested.
-- A line, or any part of one, keeps exactly its air through a step if each way out is completely blocked, is a leak site that isn't leaking, or is iced shut and doesn't thaw. When ice thaws, and what pressure that air gives, are only tested.
+- A stuck sensor keeps showing one value, through steps, jumps, new settings and other faults. That its sample times go on, and what it shows once it's freed, are only tested.
+- A line, or any part of one, keeps exactly its air through a step if each way out is completely blocked, is a leak site that isn't leaking, or is iced shut and doesn't thaw. It keeps it through a jump too, even if that ice would thaw there. When ice thaws, and what pressure that air gives, are only tested.
 - A reading lists, once each, exactly the active faults on passages that open tubes connect to its sensor, and that sensor's own. Their order is only tested.
 - A new system has your passages and sensors, no faults, every setting 0, and every heater on. That it starts settled, with your volumes and lags, is only tested.
 - Setting a fault sets that one, and switching a heater switches that one. Neither changes anything else. Giving a sensor settings leaves its faults as they are.
 - A step leaves every blockage, leak and heater switch, and every sensor's settings and faults, as they were, and changes ice only in openings. How it changes the ice is only tested.
-- True values come from the flight path alone, so no fault changes them. The altitude is your latest, and the climb rate is the last step's change in altitude over its time. The formula for airspeed is only tested.
+- A jump leaves the clock, the ice, every other fault, and every heater switch and setting as they were. A sensor with a period is left untouched, so its later samples keep their times and noise, and one with period 0 samples its lines as the jump leaves them. That those lines are settled, and that climb sensors come to rest, are only tested.
+- True values come from the flight path alone, so no fault changes them. The altitude is your latest, and the climb rate is the last step's change in altitude over its time, or 0 after a jump. The formula for airspeed is only tested.
 - A call is refused if a number is out of range, or a part doesn't exist or doesn't suit it, and is otherwise accepted. Whether a chamber of under 0.1 ml is large enough with its tubes is only tested, as are a refusal's reason and message.
 - A refused call changes nothing.
 
@@ -151,6 +169,7 @@ These hold for every layout, in every call that returns. Each says where its pro
 - When samples fall due, and what bias, drift, noise and rounding make of them. Random calls are compared with a slow model that takes every sample.
 - That noise is normal and independent, and that a sample's time and noise don't depend on the length of the steps, or on how often you read.
 - That healthy instruments settle on the true values, and that a new line stays as it is in steady flight.
+- That a jump gives the pressures that holding its point would, even through the slightest leak, and that level flight then leaves them where they are, to within a part in ten million, unless the ice changes.
 - That one long step gives what many short ones do, and that after a sudden fault each chamber gains or loses just what its passages can carry.
 - That a fault that isn't listed makes no difference to a reading, and that ice stays from 0 to 1 and never grows in dry air.
 - That numbers at the ends of their ranges give finite readings.
