@@ -146,17 +146,18 @@ A `pitot_Fault` names these by `sensor`, and a passage's faults by `line` and `p
 
 ## What's proved
 
-These hold for every layout, in every call that returns. Each says where its proof stops.
+These hold for every layout, in every call that returns. They're mostly about what a call leaves alone. That a pressure is right, and that a sample has the right time, value and noise, are only tested. Each rule names any other gap in its proof.
 
 - Faults and heaters on lines that a sensor doesn't tap never change its indicated value, its sample time or its true value, by even one bit. That a completely blocked tube protects the readings beyond it, on the same line, is only tested.
 - A sensor's settings and faults never change the air in a line, a true value, or another sensor's reading, by even one bit.
 - A stuck sensor keeps showing one value, through steps, jumps, new settings and other faults. That its sample times go on, and what it shows once it's freed, are only tested.
-- A line, or any part of one, keeps exactly its air through a step if each way out is completely blocked, is a leak site that isn't leaking, or is iced shut and doesn't thaw. It keeps it through a jump too, even if that ice would thaw there. When ice thaws, and what pressure that air gives, are only tested.
+- A sealed line, or a sealed part of one, keeps exactly its air through a jump, and through a step unless the ice that seals it thaws. It's sealed if each way out is completely blocked, is iced shut, or is a leak site that isn't leaking. When ice thaws is only tested.
 - A reading lists, once each, exactly the active faults on passages that open tubes connect to its sensor, and that sensor's own. Their order is only tested.
 - A new system has your passages and sensors, no faults, every setting 0, and every heater on. That it starts settled, with your volumes and lags, is only tested.
 - Setting a fault sets that one, and switching a heater switches that one. Neither changes anything else. Giving a sensor settings leaves its faults as they are.
 - A step leaves every blockage, leak and heater switch, and every sensor's settings and faults, as they were, and changes ice only in openings. How it changes the ice is only tested.
-- A jump leaves the clock, the ice, every other fault, and every heater switch and setting as they were. A sensor with a period is left untouched, so its later samples keep their times and noise, and one with period 0 samples its lines as the jump leaves them. That those lines are settled, and that climb sensors come to rest, are only tested.
+- A jump leaves the clock, the ice, every other fault, and every heater switch and setting as they were. That it settles the lines, and brings climb sensors to rest, is only tested.
+- A sensor with a period keeps its latest sample through a jump. That its later samples keep their times and noise, and that a sensor with period 0 samples as the jump ends, are only tested.
 - True values come from the flight path alone, so no fault changes them. The altitude is your latest, and the climb rate is the last step's change in altitude over its time, or 0 after a jump. The formula for airspeed is only tested.
 - A call is refused if a number is out of range, or a part doesn't exist or doesn't suit it, and is otherwise accepted. Whether a chamber of under 0.1 ml is large enough with its tubes is only tested, as are a refusal's reason and message.
 - A refused call changes nothing.
