@@ -44,3 +44,46 @@ All of it was from C, against the release build.
 - 300,000 noisy samples with jumps among them, for their times, spread and independence.
 - Chains, stars and grids of up to 3,200 chambers, and random meshes of up to 800. No jump took over 0.5 s.
 - Four systems in four threads, a caller built with `-Ofast`, overwriting the layout after `new`, valgrind, and the trial's rows against README.md.
+
+## 2027-01-08, a second review, of f439607
+
+One small new bug, and worse inputs for the one above, which is still open.
+
+### More on the bug above: uneven steps make a quick climb sensor far worse
+
+**Input.** Take the ticket's line 0, with climb sensors of the lags below, at the ticket's start. Set the leak to 0.1, and jump to the start. Climb at a steady 5 m/s for 20 s, with a short step after each step of 20 ms, as a caller takes to reach an event between its frames. Read after each step of the last 5 s.
+
+**Right answer.** A steady 4.99 m/s, as even steps of 0.2 ms give. Rule 5 says that the steps don't matter.
+
+**What it did.** The highest readings, in m/s:
+
+| Short step | Lag 0.000001 s | Lag 0.001 s | Lag 0.01 s | Lag 1 s |
+|-|-|-|-|-|
+| 1 ms | **7.59** | **6.61** | 5.19 | 4.99 |
+| 0.01 ms | **9.69** | 5.04 | 5.00 | 4.99 |
+| 1 ms, with a 5 mm opening and a leak of 0.2 | **12.59** | **9.76** | 5.60 | 5.00 |
+| 0.01 ms, with the same | **55.77** | 5.50 | 5.04 | 5.00 |
+
+Short, even steps aren't always safe either. With the 5 mm opening and a leak of 0.05, steps of 0.2 ms give 4.70 to 5.40 m/s on the quickest sensor, where steps of 1 ms and 0.01 ms give 5.00.
+
+### Small bug: at sea level, a healthy altimeter with no noise can flicker without end
+
+**Input.** Make the trial's aircraft, by `aircraft_new`, at rest at 0 m, in dry air at 288 K, with the lines at 289 K and the cabin at 101,325 Pa. Give the left altimeter a resolution of 10, and no other setting. Stay there, in steps of 20 ms.
+
+**Right answer.** A steady -0.42 m. The pressure is 101,325 Pa, and README.md rounds halves away from zero, to 101,330. Nothing changes and there's no noise, so the reading shouldn't change. With the lines at 290 K, that's what it shows.
+
+**What it did.** It started at 0.42 m, and switched between that and -0.42 m in 1,999 of 3,000 steps, with no fault listed. It was still doing so an hour later. A resolution of 50 switches between 2.08 and -2.08 m. A jump there gives the same, and so do steps from 1 ms to 1 s. The ticket's line 0 does it with the lines at 275 K.
+
+Of the 41 whole line temperatures from 270 to 310 K, the aircraft flickers at 2, and starts on the wrong side at 10. It's only one step of the resolution, and there's none at 1 m. But 0 m is a likely place to start a test, and a monitor for frozen values would take the flicker for noise.
+
+### What I tried
+
+All of it was from C, against the release build. Apart from the above, it showed nothing.
+
+- Ice that grows and melts, and lines that warm, in steps from 0.1 ms to 10 s.
+- 2,100 flights of the trial's aircraft, with changing speed, cabin pressure, cloud and faults, in 20 ms steps beside 0.5 ms ones. Altimeters agreed to 0.14 m. The worst airspeed was 1.4 m/s apart, as its needle fell to zero.
+- 3,000 healthy static lines in steady climbs and descents. The quickest climb sensor was always within 1% of what short steps give.
+- 6,000 sudden leaks on lines of up to six chambers, half of them tiny and at 15 to 32 km. Each settled within a part in ten million of what a jump gives.
+- Noise from 16 seeds on 16 sensors, with every pair compared, and a step of a whole day with 5,000 sensors of different periods.
+- Memory over 3 million steps and refusals, systems that outlive the thread that made them, four threads reading one system, and `fork`.
+- A caller with each rounding mode or with floating-point traps on, junk in the unused bytes of a layout, the largest indexes, and README.md's first program with sanitizers and static linking.
