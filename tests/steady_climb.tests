@@ -1,0 +1,70 @@
+// In a steady climb or descent, climb sensors of every lag show their chamber's rate.
+
+import /pitot { System }
+import /src/fault { Fault }
+import /src/flight { Flight }
+import /src/passage { LeakSite, Opening, Passage }
+import /src/plumbing { LineLayout }
+import /src/samples { cruise, line_of, static_port, tube }
+import /src/sensor { ClimbSensor, Sensor, Tap }
+
+const low = Flight { ..cruise(3000.0), air_temperature: 260.0 }
+const high = Flight { ..low, altitude: 5000.0, cabin_pressure: 90_000.0 }
+
+const fitting = Passage.leak_site(LeakSite { chamber: 0, faces: :cabin, bore: 0.003 })
+
+const wide_port =
+  Passage.opening(Opening { chamber: 0, faces: :outside, bore: 0.005, length: 0.003 })
+
+fn climb_sensors(layout: LineLayout, lags: [F64]) -> List<Sensor> {
+  List.filled_by(layout.chambers.size * lags.size, at => {
+    tap = Tap { line: 0, chamber: at / lags.size }
+    Sensor.climb_rate(ClimbSensor { tap, lag: lags[at % lags.size] })
+  })
+}
+
+// The layout's first passage is its leak site.
+data Climb { layout: LineLayout, leak: F64, start: Flight, rate: F64 = 5.0 }
+
+// Flies for 20 s, taking these steps in turn, and reads every sensor after each of the last 5 s.
+fn Climb.expect_shown(self, steps: [F64], shown: F64) {
+  sensors = climb_sensors(@layout, [1e-6, 0.001, 0.01, 0.1, 1.0])
+  var system = System.new([@layout], sensors, @start), time = 0.0
+  system.set_fault(Fault { kind: :leak, line: 0, passage: 0 }, @leak)
+  system.jump(@start)
+  while time < 20.0 {
+    for seconds in steps {
+      time += seconds
+      system.step(Flight { ..@start, altitude: @start.altitude + @rate * time }, seconds)
+      if time < 15.0 { continue }
+      for sensor in 0..sensors.size { expect system.read(sensor).indicated.is_near(shown, 0.03) }
+    }
+  }
+}
+
+test "with a small leak, every climb sensor shows the climb, whatever the length of the frames" {
+  climb = Climb { layout: line_of(1, [fitting, static_port(0)]), leak: 0.1, start: low }
+  climb.expect_shown([each(0.001, 0.005, 0.02)], 5.0)
+}
+
+test "with a leak beside a wide port, every climb sensor shows the descent" {
+  descent = Climb { layout: line_of(1, [fitting, wide_port]), leak: 0.3, start: low, rate: -5.0 }
+  descent.expect_shown([0.02], -4.99)
+}
+
+test "a short step after each frame shows the same climb" {
+  climb = Climb { layout: line_of(1, [fitting, wide_port]), leak: 0.2, start: high }
+  climb.expect_shown([0.02, each(1e-5, 0.001)], 5.0)
+}
+
+test "short, even steps show the same climb" {
+  climb = Climb { layout: line_of(1, [fitting, wide_port]), leak: 0.05, start: high }
+  climb.expect_shown([0.0002], 5.0)
+}
+
+test "both chambers of a leaking line show its climb, in uneven steps" {
+  var layout = line_of(2, [fitting, static_port(0), static_port(0), tube(0, 1, 0.004, 6.0)])
+  layout.chambers[0].volume = 5e-6
+  (leak, shown) = each((0.1, 5.0), (0.3, 4.86))
+  Climb { layout, leak, start: high }.expect_shown([0.02, each(0.001, 1e-6)], shown)
+}
