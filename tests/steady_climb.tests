@@ -1,11 +1,13 @@
 // In a steady climb or descent, climb sensors of every lag show their chamber's rate.
 
+import random
 import /pitot { System }
+import /src/atmosphere
 import /src/fault { Fault }
 import /src/flight { Flight }
 import /src/passage { LeakSite, Opening, Passage }
 import /src/plumbing { LineLayout }
-import /src/samples { cruise, line_of, static_port, tube }
+import /src/samples { any_quick_line, any_scale, any_step, cruise, line_of, static_port, tube }
 import /src/sensor { ClimbSensor, Sensor, Tap }
 
 const low = Flight { ..cruise(3000.0), air_temperature: 260.0 }
@@ -67,4 +69,49 @@ test "both chambers of a leaking line show its climb, in uneven steps" {
   layout.chambers[0].volume = 5e-6
   (leak, shown) = each((0.1, 5.0), (0.3, 4.86))
   Climb { layout, leak, start: high }.expect_shown([0.02, each(0.001, 1e-6)], shown)
+}
+
+// Returns the rate at which a chamber's settled altitude moves in a climb through this point. A
+// jump takes no ticks, so this shares none of their errors.
+fn settled_rate(take system: System, tap: Tap, flight: Flight, rate: F64) -> F64 {
+  altitudes = [-0.001, 0.001].map(meters => {
+    system.jump(Flight { ..flight, altitude: flight.altitude + meters })
+    atmosphere.altitude_at(system.pressure(tap))
+  })
+
+  rate * (altitudes[1] - altitudes[0]) / 0.002
+}
+
+test "on any settled line, a climb sensor of any lag shows its chamber's rate, in any steps" (
+  seed: u32,
+) {
+  var rng = random.new(seed)
+  for _ in 0..5 {
+    line = any_quick_line(edit rng)
+    sensors = climb_sensors(line.layout, [1e-6, any_scale(edit rng, 1e-6, 0.1)])
+    var system = System.new([line.layout], sensors, line.flight)
+    for (fault, severity) in line.faults { system.set_fault(fault, severity) }
+    system.jump(line.flight)
+
+    rate = any_scale(edit rng, 0.01, 50.0) * if rng.below(2) == 0 { 1.0 } else { -1.0 }
+    var flight = Flight { ..line.flight, altitude: line.flight.altitude + rate }
+    system.step(flight, 1.0)
+
+    // A rate changes a little on the way, and at once where a flow's friction changes its law.
+    ends = [line.flight, Flight { ..flight, altitude: flight.altitude + rate * 0.02 * 40.0 }]
+    limits = sensors.map(sensor => {
+      ends.map(end => settled_rate(system, sensor.taps()[0], end, rate)).sorted_by(it => it)
+    })
+
+    for _ in 0..40 {
+      seconds = any_step(edit rng)
+      flight.altitude += rate * seconds
+      system.step(flight, seconds)
+      for sensor, limit in limits {
+        shown = system.read(sensor).indicated
+        expected = shown.clamp(limit[0], limit[1])
+        expect shown.is_near(expected, max(0.01 * expected.abs(), 0.01))
+      }
+    }
+  }
 }
