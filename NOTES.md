@@ -16,6 +16,7 @@ None.
 10. The same calls give the same readings, however often the caller reads. A sample's time and noise don't depend on the length of the steps.
 11. After a jump, level flight at that point leaves the lines' pressures where they are, unless ice grows or melts.
 12. A jump changes no fault, heater switch or setting, and no later sample's time or noise.
+13. In a steady climb or descent with steady faults, once the line has settled, a climb sensor of any lag measures the rate that README.md's model gives, within 1% or 0.01 m/s, whichever is more, in long, short or uneven steps.
 
 ## Other rules
 - True values are calibrated airspeed and pressure altitude.
@@ -33,7 +34,6 @@ None.
 - In a jump, a sealed part's air evens out among its chambers, at the new line temperature. An opening that's iced shut counts as sealed, even where it would thaw.
 - In a jump, any way through counts, however slight. A part whose only way out is a leak of 1e-300 takes the pressure that the leak faces, though no step could show that flow.
 - A tiny chamber with hundreds of wide passages may even out more slowly than their bores suggest, since flows are limited to keep rounding from emptying it.
-- Flows are solved to within 1% in each tick, so a climb sensor with almost no lag can flicker by a fraction of a percent.
 - A sudden change that starts a flow above Re 2,000 meets turbulent friction in that tick, even if the flow is slower by the tick's end.
 - Airspeed shows 0 when the pitot pressure is below the static pressure.
 - An open drain makes a healthy airspeed read slightly low, by about 0.02% in the trial's aircraft.

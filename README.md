@@ -140,7 +140,7 @@ A `pitot_Fault` names these by `sensor`, and a passage's faults by `line` and `p
   - 64 / Re up to Re 2,000;
   - 0.3164 / Re^0.25 from Re 4,000 up;
   - between them, a straight line in Re from the one end's value to the other's.
-- Steps are cut into implicit ticks of at most 5 ms. The trial's aircraft runs about 1,000 times as fast as real time.
+- Steps are cut into implicit ticks of at most 5 ms, whose flows are solved almost to a float's last digit. The trial's aircraft runs about 1,000 times as fast as real time.
 - An opening is as warm as the outside air, plus ram warming and its heater. Below freezing it collects the cloud water that strikes it, and above freezing its ice melts at 0.005 mm/s for each kelvin. That's believable, but isn't fitted to any real probe.
 - Instruments are calibrated to the standard atmosphere, and airspeed is right above Mach 1 too.
 
@@ -166,6 +166,7 @@ These hold for every layout, in every call that returns. They're mostly about wh
 
 - The physics: against published tables, textbook lag, and the classic failures, such as an airspeed that follows altitude. Random lines are also compared with a slow explicit model, through faults, ice and changing weather, below Mach 1.
 - That friction follows the rule above, with no jump between its laws, and that a steady leak settles on one reading whatever the length of the steps. Flows below Re 2,000, and passages with no length, are compared with laminar friction alone.
+- That in a steady climb or descent with steady faults, once the line has settled, a climb sensor of any lag shows the model's rate. It's within 1% or 0.01 m/s, whichever is more, whether your steps are long, short or uneven.
 - That each sensor shows what's in the chambers that it taps.
 - When samples fall due, and what bias, drift, noise and rounding make of them. Random calls are compared with a slow model that takes every sample.
 - That noise is normal and independent, and that a sample's time and noise don't depend on the length of the steps, or on how often you read.

@@ -293,14 +293,26 @@ fn Line.even_out(edit self, region: [Int]) {
 
 fn Line.capacity(self, chamber: Int) -> F64 { @plumbing.capacity(chamber, @temperature) }
 
+// Each correction about squares the error, so most ticks take two or three, and the worst a dozen.
+const max_corrections = 50
+
 fn Line.tick(edit self, flight: Flight, seconds: F64) {
   @temperature = flight.line_temperature
   @advance_ice(flight, seconds)
 
-  bores = clear_bores(@plumbing, @conditions)
-  @move_air(@plumbing.flows(bores, @pressures(), flight.surroundings(), seconds))
+  (bores, around) = (clear_bores(@plumbing, @conditions), flight.surroundings())
+  var carried = @plumbing.flows(bores, @pressures(), around, seconds)
+  @move_air(carried)
 
-  pressures = @pressures()
+  // Each correction starts from the air that the chambers really have, so it mends rounding too.
+  var pressures = @pressures()
+  for _ in 0..max_corrections {
+    corrections = @plumbing.corrections(bores, carried, pressures, around, seconds) else break
+    @move_air(corrections)
+    for at, correction in corrections { carried[at] += correction }
+    pressures = @pressures()
+  }
+
   for _, edit meter in @climb_meters { meter.follow(pressures[meter.chamber], seconds) }
 }
 

@@ -113,6 +113,7 @@ const end_losses = 1.5
 
 // Even a hole in a thin wall has the friction of a tube this many bores long (Sampson's flow).
 const end_length_in_bores = 3.0 * pi / 16.0
+const end_friction = 64.0 * end_length_in_bores
 
 // Returns the flow for each pascal between two pressures, in kg/(s Pa).
 //
@@ -134,25 +135,50 @@ pub fn conductance(bore: F64, length: F64, near: F64, far: F64, temperature: F64
   laminar * slowed_reynolds(laminar_reynolds, length / bore) / laminar_reynolds
 }
 
+// Returns the conductance that a passage has while it carries a flow, in kg/s. It's followed by the
+// flow's exponent, which is the power of the drop that the flow goes by: 1 in a long, fine tube,
+// and a half in a hole.
+pub fn conductance_carrying(
+  flow: F64,
+  bore: F64,
+  length: F64,
+  mean_pressure: F64,
+  temperature: F64,
+) -> (F64, F64) {
+  if bore == 0.0 { return (0.0, 1.0) }
+
+  reynolds = 4.0 * flow.abs() / (pi * viscosity(temperature)) / bore
+  (resistance, growth) = resistance_at(reynolds, length / bore)
+  density = mean_pressure / (gas_constant * temperature)
+  (2.0 * density * area(bore) * bore / (viscosity(temperature) * resistance), resistance / growth)
+}
+
 const max_laminar_reynolds = 2000.0
 const min_turbulent_reynolds = 4000.0
 
+// Returns the drop in pressure for each unit of Re, and the drop's slope against Re. A drop is
+// counted here as its dynamic pressures times Re², a product that doesn't depend on the speed.
+fn resistance_at(reynolds: F64, length_in_bores: F64) -> (F64, F64) {
+  if reynolds <= max_laminar_reynolds {
+    friction = end_friction + 64.0 * length_in_bores
+    return (end_losses * reynolds + friction, 2.0 * end_losses * reynolds + friction)
+  }
+
+  (factor, slope) = friction_factor(reynolds)
+  losses = end_losses + factor * length_in_bores
+  growth = reynolds * (2.0 * losses + slope * length_in_bores * reynolds) + end_friction
+  (losses * reynolds + end_friction, growth)
+}
+
 // Returns the Reynolds number of a fast flow, given the one that it would have if it stayed
-// laminar.
-//
-// This is Newton's method. A drop in pressure is counted here as its dynamic pressures times Re²,
-// a product that doesn't depend on the speed.
+// laminar. This is Newton's method, with drops counted as in `resistance_at`.
 fn slowed_reynolds(laminar_reynolds: F64, length_in_bores: F64) -> F64 {
-  end_friction = 64.0 * end_length_in_bores
   drop = laminar_reynolds * (end_losses * laminar_reynolds + end_friction + 64.0 * length_in_bores)
 
   var reynolds = laminar_reynolds
   for _ in 0..50 {
-    (factor, slope) = friction_factor(reynolds)
-    losses = end_losses + factor * length_in_bores
-    excess = reynolds * (losses * reynolds + end_friction) - drop
-    growth = reynolds * (2.0 * losses + slope * length_in_bores * reynolds) + end_friction
-    correction = excess / growth
+    (resistance, growth) = resistance_at(reynolds, length_in_bores)
+    correction = (reynolds * resistance - drop) / growth
     reynolds -= correction
 
     // Each pass squares the error, so after a correction this small only rounding is left.

@@ -65,6 +65,27 @@ test "turbulence slows each flow above Re 2,000 that has a length, and changes n
   }
 }
 
+test "a passage has the same conductance and exponent at a flow as at the drop that drives it" (
+  seed: u32,
+) {
+  var rng = random.new(seed)
+  for _ in 0..1000 {
+    bore = any_scale(edit rng, 1e-6, 0.025)
+    length = if rng.below(4) == 0 { 0.0 } else { any_scale(edit rng, 1e-6, 1000.0) }
+    (mean, temperature) = (any_scale(edit rng, 100.0, 1e7), any_scale(edit rng, 150.0, 500.0))
+    drop = mean * any_scale(edit rng, 1e-6, 1.0) * if rng.below(2) == 0 { 1.0 } else { -1.0 }
+
+    expected = conductance(bore, length, mean + drop / 2.0, mean - drop / 2.0, temperature)
+    flow = expected * drop
+    (actual, exponent) = conductance_carrying(flow, bore, length, mean, temperature)
+    expect (actual / expected).is_near(1.0, 1e-9)
+
+    // A little more flow takes more drop, by the inverse of the exponent.
+    (faster, _) = conductance_carrying(flow * (1.0 + 1e-9), bore, length, mean, temperature)
+    expect ((1.0 + 1e-9) * actual / faster - 1.0).is_near(1e-9 / exponent, 1e-13)
+  }
+}
+
 // At one density, a flow grows by the drop at most, and by more than its cube root. Each sweep goes
 // from below Re 200 to above 6,000.
 test "a flow has no jump or dip where its friction changes law" {

@@ -3,7 +3,7 @@
 import ./atmosphere { gas_constant }
 import ./flight { Surroundings }
 import ./network { Network, Node }
-import ./passage { Passage, conductance, is_valid_passage }
+import ./passage { Passage, conductance, conductance_carrying, is_valid_passage }
 import ./refusal { check_range }
 
 // A space that has one pressure, such as a probe's body, a tee or a sensor's cavity. Its volume is
@@ -98,8 +98,8 @@ pub fn Plumbing.capacity(self, chamber: Int, temperature: F64) -> F64 {
   @volumes[chamber] / (gas_constant * temperature)
 }
 
-// Returns the air, in kg, that goes from each passage's start to its end in a short time. `bores`
-// has each passage's width now.
+// Returns roughly the air, in kg, that goes from each passage's start to its end in a short time.
+// `bores` has each passage's width now. It's near enough for `corrections` to start from.
 pub fn Plumbing.flows(
   self,
   bores: [F64],
@@ -107,15 +107,62 @@ pub fn Plumbing.flows(
   around: Surroundings,
   seconds: F64,
 ) -> List<F64> {
-  (conductances, changes) = @solve(bores, pressures, around, seconds, tolerance: 0.01)
+  (conductances, changes) = @solve(bores, pressures, around, seconds, tolerance: 0.2)
 
   List.filled_by(@passages.size, at => {
     passage = @passages[at]
-    drop = pressures[passage.start()] - end_pressure(passage, pressures, around)
-    end_change = if passage.end() is :chamber(end) { changes[end] } else { 0.0 }
+    drop = drop_across(passage, pressures, around)
 
     // Adding the small changes to the large pressures first would round them away.
-    conductances[at] * seconds * (drop + (changes[passage.start()] - end_change))
+    conductances[at] * seconds * (drop + change_across(passage, changes))
+  })
+}
+
+// The drop that a flow takes may be off by this share of the pressure. That's little more than
+// rounding, since the next tick undoes the error, and may be only a microsecond long.
+const drop_tolerance = 4e-15
+
+// In kg/s. It's far less than a tick can move, and a float can be too coarse for what's slighter.
+const flow_tolerance = 1e-30
+
+// Returns what to add to the air that each passage has carried in a short time, so that it suits
+// the pressures that it has led to. That's none if every flow suits them already.
+//
+// This is one pass of Newton's method. A flow depends only on the difference of its ends' squared
+// pressures, so what's solved for is each chamber's change times its pressure.
+pub fn Plumbing.corrections(
+  self,
+  bores: [F64],
+  carried: [F64],
+  pressures: [F64],
+  around: Surroundings,
+  seconds: F64,
+) -> List<F64>? {
+  var shortfalls = List.filled(@passages.size, 0.0), slopes = List.filled(@passages.size, 0.0)
+  for at, passage in @passages {
+    (near, far) = (pressures[passage.start()], end_pressure(passage, pressures, around))
+    (flow, mean) = (carried[at] / seconds, (near + far) / 2.0)
+    (unlimited, unlimited_exponent) =
+      conductance_carrying(flow, bores[at], passage.length(), mean, around.line_temperature)
+    limited = min(unlimited, @max_conductances[at])
+    exponent = if limited < unlimited { 1.0 } else { unlimited_exponent }
+    slopes[at] = exponent * limited / mean
+
+    // One that's near enough has to count as exact, or a fault beyond a blocked tube would change
+    // it, by causing more passes.
+    driven = limited * (near - far)
+    if flow.is_near(driven, limited * mean * drop_tolerance + flow_tolerance) { continue }
+    shortfalls[at] = exponent * (driven - flow)
+  }
+
+  if shortfalls.all(shortfall => shortfall == 0.0) { return none }
+
+  changes = @balance(at => shortfalls[at], slopes, chamber => {
+    @capacity(chamber, around.line_temperature) / (seconds * pressures[chamber])
+  })
+
+  List.filled_by(@passages.size, at => {
+    seconds * (shortfalls[at] + slopes[at] * change_across(@passages[at], changes))
   })
 }
 
@@ -189,25 +236,46 @@ fn Plumbing.pressure_changes(
   around: Surroundings,
   seconds: F64,
 ) -> List<F64> {
-  var nodes = List.filled_by(@volumes.size, chamber => {
-    Node { grounding: @capacity(chamber, around.line_temperature) / seconds, supply: 0.0 }
-  })
+  @balance(
+    at => conductances[at] * drop_across(@passages[at], pressures, around),
+    conductances,
+    chamber => @capacity(chamber, around.line_temperature) / seconds,
+  )
+}
 
-  var tube_conductances = List<F64>()
+// Returns the change in each chamber at which it takes up just what flows into it. A passage
+// carries its `flow`, plus its slope times the change across it. A chamber takes its `uptake` times
+// its own.
+fn Plumbing.balance(
+  self,
+  flow: fn(Int) -> F64,
+  slopes: [F64],
+  uptake: fn(Int) -> F64,
+) -> List<F64> {
+  var nodes =
+    List.filled_by(@volumes.size, chamber => Node { grounding: uptake(chamber), supply: 0.0 })
+  var tube_slopes = List<F64>()
   for at, passage in @passages {
-    start = passage.start()
-    outflow = conductances[at] * (pressures[start] - end_pressure(passage, pressures, around))
+    (start, outflow) = (passage.start(), flow(at))
     nodes[start].supply -= outflow
     match passage.end() {
-      :air(_) => nodes[start].grounding += conductances[at]
+      :air(_) => nodes[start].grounding += slopes[at]
       :chamber(end) => {
         nodes[end].supply += outflow
-        tube_conductances.push(conductances[at])
+        tube_slopes.push(slopes[at])
       }
     }
   }
 
-  @network.solve(nodes, tube_conductances)
+  @network.solve(nodes, tube_slopes)
+}
+
+fn drop_across(passage: Passage, pressures: [F64], around: Surroundings) -> F64 {
+  pressures[passage.start()] - end_pressure(passage, pressures, around)
+}
+
+fn change_across(passage: Passage, changes: [F64]) -> F64 {
+  changes[passage.start()] - if passage.end() is :chamber(end) { changes[end] } else { 0.0 }
 }
 
 fn end_pressure(passage: Passage, pressures: [F64], around: Surroundings) -> F64 {

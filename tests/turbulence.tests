@@ -76,11 +76,12 @@ test "a new line settles with turbulent friction" {
   expect_readings(static_line(inlet: vent), [4715.0, 2695.0], [])
 }
 
-// These altitudes are from before there was turbulent friction. The larger leak is near Re 1,900.
+// These altitudes are from a separate solver, with implicit ticks of 5 ms and laminar friction
+// alone. The larger leak is near Re 1,900.
 test "below Re 2,000, a leak reads as it did with laminar friction alone, from its first moments" {
   (severity, altitudes) = each(
-    (0.2, [4959.2032590, 4805.6464840, 4781.2965017]),
-    (0.28, [4920.4477598, 4617.2906610, 4562.8343091]),
+    (0.2, [4959.0972487, 4805.4023896, 4781.2965017]),
+    (0.28, [4920.0453773, 4616.4066121, 4562.8343091]),
   )
   var system = static_line()
   system.set_fault(leak, severity)
