@@ -1,13 +1,14 @@
 // A steady value that's on a half of a sensor's resolution rounds away from zero, at every sample.
 
+import random
 import /pitot { System }
 import /src/fault { Fault }
 import /src/flight { Flight }
 import /src/passage { LeakSite, Opening, Passage }
 import /src/plumbing { LineLayout }
 import /src/sampler { SensorSettings }
-import /src/samples { line_of, static_port, tube }
-import /src/sensor { ClimbSensor, Sensor, Tap }
+import /src/samples { any_quick_line, any_scale, any_step, line_of, pitot_mouth, static_port, tube }
+import /src/sensor { AirspeedSensor, ClimbSensor, Sensor, Tap }
 
 const tap = Tap { line: 0, chamber: 0 }
 const fitting = Passage.leak_site(LeakSite { chamber: 0, faces: :cabin, bore: 0.003 })
@@ -65,4 +66,73 @@ test "a half that the cabin's pressure makes goes away from zero" {
   layout.chambers[0].volume = 5e-6
   sensor = Sensor.altitude(Tap { ..tap, chamber: 1 })
   Parked { layout, cabin_pressure: 80_005.0, sensor, resolution: 10.0 }.expect_shown(1947.98)
+}
+
+// Returns what a sensor measures in level flight, once its lines have settled.
+fn steady_measure(system: System, sensor: Sensor) -> F64 {
+  match sensor {
+    :airspeed(taps) => system.pressure(taps.pitot_tap) - system.pressure(taps.static_tap)
+    :altitude(at) => system.pressure(at)
+    :climb_rate(_) => 0.0
+  }
+}
+
+// Gives a sensor any resolution, and a bias that puts its value on a half, or a little short of
+// one. Returns what it then has to show.
+fn put_on_half(edit rng: random.Rng, edit system: System, number: Int, sensor: Sensor) -> F64 {
+  measure = steady_measure(system, sensor)
+  resolution = if rng.below(4) == 0 { 1e-6 } else { any_scale(edit rng, 1e-6, 10_000.0) }
+  half = (measure / resolution).floor() + F64(rng.below(4)) - 1.5
+  (short_by, outward) = if rng.below(3) == 0 { (4e-8, -0.5) } else { (0.0, 0.5) }
+
+  bias = half * resolution - half.sign() * short_by - measure
+  system.set_fault(Fault { kind: :bias, sensor: number }, bias)
+  period = if rng.below(4) == 0 { any_scale(edit rng, 0.001, 0.05) } else { 0.0 }
+  system.configure_sensor(number, SensorSettings { period, resolution })
+  sensor.indicated((half + half.sign() * outward) * resolution)
+}
+
+test "on any settled line, any sensor rounds a half outward, and what's short of one inward" (
+  seed: u32,
+) {
+  try_halves(seed)
+}
+
+fn try_halves(seed: u32) {
+  var rng = random.new(seed)
+  for _ in 0..3 {
+    line = any_quick_line(edit rng)
+    var sensors = List<Sensor>()
+    for chamber in 0..line.layout.chambers.size {
+      at = Tap { line: 0, chamber }
+      sensors.push(:airspeed(AirspeedSensor {
+        pitot_tap: Tap { line: 1, chamber: 0 },
+        static_tap: at,
+      }))
+
+      sensors.push(:altitude(at))
+      for lag in [1e-6, any_scale(edit rng, 1e-6, 0.1)] {
+        sensors.push(:climb_rate(ClimbSensor { tap: at, lag }))
+      }
+    }
+
+    // The lines settle either in a jump or in flight.
+    var system = System.new([line.layout, line_of(1, [pitot_mouth(0)])], sensors, line.flight)
+    for (fault, severity) in line.faults { system.set_fault(fault, severity) }
+    if rng.below(3) == 0 { system.step(line.flight, 5.0) } else { system.jump(line.flight) }
+
+    var expected = List<F64>()
+    for number, sensor in sensors {
+      expected.push(put_on_half(edit rng, edit system, number, sensor))
+    }
+
+    for _ in 0..40 {
+      for number, shown in expected { expect system.read(number).indicated == shown }
+      if rng.below(10) == 0 {
+        system.jump(line.flight)
+      } else {
+        system.step(line.flight, any_step(edit rng))
+      }
+    }
+  }
 }
