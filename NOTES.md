@@ -17,6 +17,7 @@ None.
 11. After a jump, level flight at that point leaves the lines' pressures where they are, unless ice grows or melts.
 12. A jump changes no fault, heater switch or setting, and no later sample's time or noise.
 13. In a steady climb or descent with steady faults, once the line has settled, a climb sensor of any lag measures the rate that README.md's model gives, within 1% or 0.01 m/s, whichever is more, in long, short or uneven steps.
+14. In steady level flight with settled lines, a sensor with no noise or drift whose value is on a half rounds it away from zero at every sample.
 
 ## Other rules
 - True values are calibrated airspeed and pressure altitude.

@@ -108,7 +108,7 @@ if (pitot_System_jump(system, &flight).kind != pitot_NothingOrRefusal_ok) return
 
 An altimeter measures its chamber's pressure, and an airspeed sensor pitot minus static pressure, in Pa. A climb sensor measures its lagged rate, in m/s. The sizes below are in those units.
 
-A sample is the measure plus bias, drift and noise, rounded to the nearest multiple of the resolution, with halves away from zero. It's then converted to what the instrument shows, and an altimeter takes anything under 1 Pa as 1 Pa. A reading shows the latest sample, with its `sample_time` in seconds since the system was made, beside the present true value.
+A sample is the measure plus bias, drift and noise, rounded to the nearest multiple of the resolution, with halves away from zero. A value that's short of a half by less than 0.00000002 is too near to tell, and counts as the half. The sample is then converted to what the instrument shows, and an altimeter takes anything under 1 Pa as 1 Pa. A reading shows the latest sample, with its `sample_time` in seconds since the system was made, beside the present true value.
 
 ```c
 pitot_SensorSettings settings = {.period = 0.05, .resolution = 1, .noise = 3, .seed = 7};
@@ -141,6 +141,7 @@ A `pitot_Fault` names these by `sensor`, and a passage's faults by `line` and `p
   - 0.3164 / Re^0.25 from Re 4,000 up;
   - between them, a straight line in Re from the one end's value to the other's.
 - Steps are cut into implicit ticks of at most 5 ms, whose flows are solved almost to a float's last digit. The trial's aircraft runs about 1,000 times as fast as real time.
+- A climb sensor takes a move of under a nanometer in one tick for rounding, and ignores it. Even in the shortest steps, that costs at most 0.001 m/s.
 - An opening is as warm as the outside air, plus ram warming and its heater. Below freezing it collects the cloud water that strikes it, and above freezing its ice melts at 0.005 mm/s for each kelvin. That's believable, but isn't fitted to any real probe.
 - Instruments are calibrated to the standard atmosphere, and airspeed is right above Mach 1 too.
 
@@ -169,6 +170,7 @@ These hold for every layout, in every call that returns. They're mostly about wh
 - That in a steady climb or descent with steady faults, once the line has settled, a climb sensor of any lag shows the model's rate. It's within 1% or 0.01 m/s, whichever is more, whether your steps are long, short or uneven.
 - That each sensor shows what's in the chambers that it taps.
 - When samples fall due, and what bias, drift, noise and rounding make of them. Random calls are compared with a slow model that takes every sample.
+- That in steady level flight with settled lines, a sensor with no noise or drift whose value is on a half rounds it away from zero at every sample.
 - That noise is normal and independent, and that a sample's time and noise don't depend on the length of the steps, or on how often you read.
 - That healthy instruments settle on the true values, and that a new line stays as it is in steady flight.
 - That a jump gives the pressures that holding its point would, even through the slightest leak, and that level flight then leaves them where they are, to within a part in ten million, unless the ice changes.

@@ -14,11 +14,17 @@ pub fn ClimbMeter.new(chamber: Int, lag_seconds: F64, pressure: F64) -> ClimbMet
   ClimbMeter { chamber, lag_seconds, last_altitude: atmosphere.altitude_at(pressure) }
 }
 
+// A settled pressure wavers in its last digits, which a short tick would show as a climb. So a move
+// of fewer meters than this counts as none. Even in the shortest tick, that's only 0.001 m/s.
+const least_move = 1e-9
+
 // Follows the chamber's pressure, which has moved steadily since the last call.
 pub fn ClimbMeter.follow(edit self, pressure: F64, seconds: F64) {
   altitude = atmosphere.altitude_at(pressure)
+  moved = altitude - @last_altitude
+  line_rate = if moved.abs() < least_move { 0.0 } else { moved / seconds }
   share_caught_up = -(-seconds / @lag_seconds).expm1()
-  @rate += ((altitude - @last_altitude) / seconds - @rate) * share_caught_up
+  @rate += (line_rate - @rate) * share_caught_up
   @last_altitude = altitude
 }
 

@@ -156,9 +156,13 @@ fn Sampler.noise(self, sensor: Int, number: Int) -> F64 {
   @settings.noise * of_sample.normal()
 }
 
+// A value that's short of a half by less than this counts as the half. It's more than a settled
+// pressure wavers in its last digits, even at Mach 4, and far less than the finest resolution.
+const half_tolerance = 2e-8
+
 fn rounded(value: F64, resolution: F64) -> F64 {
   if resolution == 0.0 { return value }
 
   // Adding zero turns -0 into 0, so that equal samples have equal bits.
-  (value / resolution).round() * resolution + 0.0
+  ((value + half_tolerance.copysign(value)) / resolution).round() * resolution + 0.0
 }

@@ -98,6 +98,10 @@ test "on any settled line, any sensor rounds a half outward, and what's short of
   try_halves(seed)
 }
 
+test "a climb sensor stays on its half long after its line has settled in flight" {
+  try_halves(729_925_017)
+}
+
 fn try_halves(seed: u32) {
   var rng = random.new(seed)
   for _ in 0..3 {
