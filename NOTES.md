@@ -27,7 +27,6 @@ None.
 - A `kind` or `faces` that isn't one of the header's constants is a mistake in the calling program, and stops the call.
 - Friction along a tube or an opening goes by its Reynolds number, in both directions, as a new system or a jump settles and in steps. A passage with no length, such as a leak, has none of that friction at any speed.
 - A fault is active whenever its severity isn't 0. A reading lists it as soon as it's set, though pressures only change in a step or a jump, and a sensor's own fault only shows from its next sample.
-- A fault that's cleared is no longer listed, even while the error that it left is dying away.
 - Ice and a blockage on the same opening are both listed, and each narrows what the other leaves. A blockage doesn't change how fast the ice's severity grows or falls.
 - Faults are listed by passage and then by kind, with an airspeed sensor's pitot side first. The sensor's own come last: bias, drift, and then stuck.
 - Sealed air keeps its mass, so its pressure follows the line's temperature.
@@ -35,7 +34,7 @@ None.
 - In a jump, a sealed part's air evens out among its chambers, at the new line temperature. An opening that's iced shut counts as sealed, even where it would thaw.
 - In a jump, any way through counts, however slight. A part whose only way out is a leak of 1e-300 takes the pressure that the leak faces, though no step could show that flow.
 - A tiny chamber with hundreds of wide passages may even out more slowly than their bores suggest, since flows are limited to keep rounding from emptying it.
-- A sudden change that starts a flow above Re 2,000 meets turbulent friction in that tick, even if the flow is slower by the tick's end.
+- A tick's flows are those that the pressures at its end drive. So a climb sensor with almost no lag shows the mean rate over the latest tick, and a change that's quicker than a tick is spread over it.
 - Airspeed shows 0 when the pitot pressure is below the static pressure.
 - An open drain makes a healthy airspeed read slightly low, by about 0.02% in the trial's aircraft.
 - Ice stays as it is in cold, dry air, and melted ice leaves no water in the line.
@@ -44,5 +43,5 @@ None.
 - A sample that's due up to half a microsecond after a step's end belongs to that step, so its time can be that far ahead of the steps' total.
 - Giving a sensor settings, even the same ones again, takes a sample, and starts its period and its seed's draws again. It leaves the sensor's faults as they are.
 - A new rate of drift keeps the error that has built up, and rate 0 clears it.
-- A stuck sensor keeps its value through new settings, while its sample times go on. Once it's freed, it shows that value until its next sample, which is as if it had never stuck.
+- A stuck sensor keeps its value through new settings, while its sample times go on. Once it's freed, its next sample is as if it had never stuck.
 - A sample that a jump takes is like any other. It has the sensor's bias, drift so far and rounding, and a stuck sensor keeps its value.

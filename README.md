@@ -88,6 +88,14 @@ A **line** is some **chambers**, which hold air, and some **passages**. Any numb
 
 Free each system, reading and refusal with its `pitot_drop_…` function. A bad number or index is refused with a message, but a `kind` or a `faces` that isn't one of the header's constants aborts the program, unless the call is inside `pitot_TRY`.
 
+## Scoring monitors by the fault list
+
+A reading lists the faults that are active now. If you score your monitors by that list, allow for these:
+
+- A stuck sensor that you free shows its old value, with no fault listed, until its next sample.
+- A fault that you clear isn't listed while its error dies away.
+- Only a blockage or ice of exactly 1 seals a passage. A jump settles through a blockage of 0.9999999999999999, though steps show no flow.
+
 ## Jumping
 
 To try one set of faults at many heights and speeds, jump to each point, given as you give one to a step. You can jump at any time, also to where you already are.
