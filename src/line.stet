@@ -293,7 +293,7 @@ fn Line.even_out(edit self, region: [Int]) {
 
 fn Line.capacity(self, chamber: Int) -> F64 { @plumbing.capacity(chamber, @temperature) }
 
-// Each correction about squares the error, so most ticks take two or three, and the worst a dozen.
+// Each correction about squares the error, so a dozen are enough even at the ends of the ranges.
 const max_corrections = 50
 
 fn Line.tick(edit self, flight: Flight, seconds: F64) {
