@@ -6,18 +6,8 @@ import /src/flight { Flight }
 import /src/passage { LeakSite, Opening, Passage }
 import /src/refusal { Refusal }
 import /src/sampler { SensorSettings }
-import /src/samples { drain, line_of, static_port }
-import ./sensors { climb, expect_sample, leak, level, panel, speed }
-
-const start = level
-
-const cruise = Flight {
-  altitude: 10_000.0,
-  true_airspeed: 220.0,
-  air_temperature: 223.0,
-  line_temperature: 280.0,
-  cabin_pressure: 75_000.0,
-}
+import /src/samples { drain, high_cruise, level, line_of, static_port }
+import ./sensors { climb, expect_sample, leak, panel, speed }
 
 const healthy_at_cruise = [10_000.0, 10_000.0, 133.89, 0.0]
 const blocked_port = Fault { kind: :blockage, line: 0, passage: 0 }
@@ -34,12 +24,12 @@ fn aircraft() -> System {
     heating: 80.0,
   })
 
-  System.new([line_of(1, [static_port(0), fitting]), line_of(1, [mouth, drain(0)])], panel, start)
+  System.new([line_of(1, [static_port(0), fitting]), line_of(1, [mouth, drain(0)])], panel, level)
 }
 
 fn climbing() -> System {
   var system = aircraft()
-  system.step(Flight { ..start, altitude: 5100.0 }, 10.0)
+  system.step(Flight { ..level, altitude: 5100.0 }, 10.0)
   expect_sample(system, climb, 10.0, 10.0)
   system
 }
@@ -53,24 +43,24 @@ fn expect_panel(system: System, shown: [F64], time: F64, faults: [Fault]) {
 
 test "after a jump, healthy instruments show the new point at once, and stay there" {
   var system = aircraft()
-  system.jump(cruise)
+  system.jump(high_cruise)
   for time in [0.0, 10.0] {
     expect_panel(system, healthy_at_cruise, time, [])
     for sensor, value in [10_000.0, 10_000.0, 133.92, 0.0] {
       expect system.read(sensor).true_value.is_near(value, 0.02)
     }
 
-    system.step(cruise, 10.0)
+    system.step(high_cruise, 10.0)
   }
 }
 
 test "a jump ends a climb, and the next step starts from its point" {
   var system = climbing()
-  system.jump(cruise)
+  system.jump(high_cruise)
   expect_sample(system, climb, 0.0, 10.0)
   expect system.read(climb).true_value == 0.0
 
-  system.step(Flight { ..cruise, altitude: 10_010.0 }, 1.0)
+  system.step(Flight { ..high_cruise, altitude: 10_010.0 }, 1.0)
   expect_sample(system, climb, 6.32, 11.0)
   expect system.read(climb).true_value == 10.0
 }
@@ -78,20 +68,20 @@ test "a jump ends a climb, and the next step starts from its point" {
 test "a jump settles a leak, also at the point where the aircraft already is" {
   var system = aircraft()
   system.set_fault(leak, 0.2)
-  system.jump(start)
+  system.jump(level)
   expect_panel(system, [4944.8, 4944.8, 73.03, 0.0], 0.0, [leak])
 
-  system.jump(cruise)
+  system.jump(high_cruise)
   for time in [0.0, 10.0] {
     expect_panel(system, [9812.5, 9812.5, 129.47, 0.0], time, [leak])
-    system.step(cruise, 10.0)
+    system.step(high_cruise, 10.0)
   }
 }
 
 test "a jump settles a line that would take hours" {
   var system = aircraft()
   system.set_fault(blocked_port, 0.98)
-  system.jump(cruise)
+  system.jump(high_cruise)
   expect_panel(system, healthy_at_cruise, 0.0, [blocked_port])
 }
 
@@ -99,16 +89,16 @@ test "no ice grows or melts in a jump, whatever the weather there" {
   var system = aircraft()
   system.set_heater(1, 0, false)
   system.set_fault(iced_mouth, 0.8)
-  system.jump(Flight { ..cruise, liquid_water: 0.0005 })
+  system.jump(Flight { ..high_cruise, liquid_water: 0.0005 })
   expect_sample(system, speed, 118.55, 0.0)
   expect system.read(speed).faults == [iced_mouth] and system.severity(iced_mouth) == 0.8
 
-  system.jump(Flight { ..start, air_temperature: 290.0 })
+  system.jump(Flight { ..level, air_temperature: 290.0 })
   expect_sample(system, speed, 62.33, 0.0)
   expect system.read(speed).true_value.is_near(73.14, 0.02) and system.severity(iced_mouth) == 0.8
 
-  system.jump(cruise)
-  system.step(cruise, 10.0)
+  system.jump(high_cruise)
+  system.step(high_cruise, 10.0)
   expect_sample(system, speed, 118.55, 10.0)
   expect system.severity(iced_mouth) == 0.8
 }
@@ -116,11 +106,11 @@ test "no ice grows or melts in a jump, whatever the weather there" {
 test "a sealed port keeps its air through a jump, even if its ice would thaw there" {
   var system = aircraft()
   system.set_fault(each(blocked_port, Fault { ..blocked_port, kind: :ice }), 1.0)
-  system.jump(Flight { ..cruise, air_temperature: 300.0 })
+  system.jump(Flight { ..high_cruise, air_temperature: 300.0 })
 
   // The air has cooled from 290 K to 280 K, and so from 54,020 Pa to 52,157 Pa.
   expect_sample(system, 0, 5261.7, 0.0)
-  system.jump(start)
+  system.jump(level)
   expect system.read(0).indicated == aircraft().read(0).indicated
 }
 
@@ -128,13 +118,13 @@ test "only a sensor with no period samples in a jump, and no drift builds up" {
   var system = aircraft()
   system.set_fault(Fault { kind: :drift, sensor: 0 }, 20.0)
   system.configure_sensor(1, SensorSettings { period: 0.4 })
-  system.step(start, 1.0)
-  system.jump(cruise)
+  system.step(level, 1.0)
+  system.jump(high_cruise)
   expect_sample(system, 0, 9995.1, 1.0)
   expect_sample(system, 1, 5000.0, 0.8)
   expect system.read(1).true_value == 10_000.0
 
-  system.step(cruise, 0.2)
+  system.step(high_cruise, 0.2)
   expect_sample(system, 0, 9994.1, 1.2)
   expect_sample(system, 1, 10_000.0, 1.2)
 }
@@ -144,11 +134,11 @@ test "a jump there and back changes no later sample's time or noise" {
   jumped.configure_sensor(0, SensorSettings { period: 0.02, noise: 10.0, seed: 7 })
   var stayed = copy jumped
   for step in 1..=100 {
-    jumped.step(start, 0.02)
-    stayed.step(start, 0.02)
+    jumped.step(level, 0.02)
+    stayed.step(level, 0.02)
     if step == 50 {
-      jumped.jump(cruise)
-      jumped.jump(start)
+      jumped.jump(high_cruise)
+      jumped.jump(level)
     }
 
     expect jumped.read(0).indicated.is_near(stayed.read(0).indicated, 0.001)
@@ -158,9 +148,12 @@ test "a jump there and back changes no later sample's time or noise" {
 
 test "a jump to a point that a step would refuse changes nothing" {
   (flight, message) = each(
-    (Flight { ..cruise, altitude: 32_001.0 }, "altitude is 32001, but must be from -2000 to 32000"),
     (
-      Flight { ..cruise, true_airspeed: F64.nan() },
+      Flight { ..high_cruise, altitude: 32_001.0 },
+      "altitude is 32001, but must be from -2000 to 32000",
+    ),
+    (
+      Flight { ..high_cruise, true_airspeed: F64.nan() },
       "true_airspeed is NaN, but must be from 0 to 1000",
     ),
   )

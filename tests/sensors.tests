@@ -8,10 +8,9 @@ import /src/flight { Flight }
 import /src/passage { LeakSite, Passage }
 import /src/refusal { Refusal }
 import /src/sampler { SensorSettings }
-import /src/samples { any_scale, cruise, line_of, pitot_mouth, static_port }
+import /src/samples { any_scale, level, line_of, pitot_mouth, static_port }
 import /src/sensor { AirspeedSensor, ClimbSensor, Sensor, Tap }
 
-pub const level = Flight { ..cruise(5000.0), air_temperature: 260.0, cabin_pressure: 90_000.0 }
 pub const static_tap = Tap { line: 0, chamber: 0 }
 pub const pitot_tap = Tap { line: 1, chamber: 0 }
 

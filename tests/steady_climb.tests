@@ -7,11 +7,12 @@ import /src/fault { Fault }
 import /src/flight { Flight }
 import /src/passage { LeakSite, Opening, Passage }
 import /src/plumbing { LineLayout }
-import /src/samples { any_quick_line, any_scale, any_step, cruise, line_of, static_port, tube }
+import /src/samples {
+  any_quick_line, any_scale, any_step, cruise, level, line_of, static_port, tube,
+}
 import /src/sensor { ClimbSensor, Sensor, Tap }
 
 const low = Flight { ..cruise(3000.0), air_temperature: 260.0 }
-const high = Flight { ..low, altitude: 5000.0, cabin_pressure: 90_000.0 }
 
 const fitting = Passage.leak_site(LeakSite { chamber: 0, faces: :cabin, bore: 0.003 })
 
@@ -55,12 +56,12 @@ test "with a leak beside a wide port, every climb sensor shows the descent" {
 }
 
 test "a short step after each frame shows the same climb" {
-  climb = Climb { layout: line_of(1, [fitting, wide_port]), leak: 0.2, start: high }
+  climb = Climb { layout: line_of(1, [fitting, wide_port]), leak: 0.2, start: level }
   climb.expect_shown([0.02, each(1e-5, 0.001)], 5.0)
 }
 
 test "short, even steps show the same climb" {
-  climb = Climb { layout: line_of(1, [fitting, wide_port]), leak: 0.05, start: high }
+  climb = Climb { layout: line_of(1, [fitting, wide_port]), leak: 0.05, start: level }
   climb.expect_shown([0.0002], 5.0)
 }
 
@@ -68,7 +69,7 @@ test "both chambers of a leaking line show its climb, in uneven steps" {
   var layout = line_of(2, [fitting, static_port(0), static_port(0), tube(0, 1, 0.004, 6.0)])
   layout.chambers[0].volume = 5e-6
   (leak, shown) = each((0.1, 5.0), (0.3, 4.86))
-  Climb { layout, leak, start: high }.expect_shown([0.02, each(0.001, 1e-6)], shown)
+  Climb { layout, leak, start: level }.expect_shown([0.02, each(0.001, 1e-6)], shown)
 }
 
 // Returns the rate at which a chamber's settled altitude moves in a climb through this point. A

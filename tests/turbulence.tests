@@ -2,12 +2,10 @@
 
 import /pitot { System }
 import /src/fault { Fault }
-import /src/flight { Flight }
 import /src/passage { LeakSite, Opening, Passage }
-import /src/samples { cruise, line_of, static_port, tube }
+import /src/samples { level, line_of, static_port, tube }
 import /src/sensor { Sensor, Tap }
 
-const level = Flight { ..cruise(5000.0), air_temperature: 260.0, cabin_pressure: 90_000.0 }
 const long_tube = tube(0, 1, 0.004, 6.0)
 const kink = Fault { kind: :blockage, line: 0, passage: 2 }
 const leak = Fault { kind: :leak, line: 0, passage: 3 }
