@@ -3,9 +3,11 @@ import ./src/atmosphere
 import ./src/flight { Air }
 import ./src/passage { LeakSite, Passage }
 import ./src/samples {
-  cabin_fitting, cruise, drain, freezing_cloud, line_of, pitot_mouth, static_port, tube,
+  cabin_fitting, cruise, drain, freezing_cloud, high_cruise, level, line_of, pitot_mouth,
+  static_port, tube,
 }
 import ./src/sensor { AirspeedSensor, ClimbSensor }
+import ./tests/helpers/plain_line
 
 // A light aircraft has one pitot line and one static line, each with its sensors in chamber 1.
 const pitot_tap = Tap { line: 0, chamber: 1 }
@@ -205,6 +207,18 @@ test "trapped air's pressure follows its temperature" {
   expect system.pressure(static_tap).is_near(101_325.0 * 0.9, 1e-4)
 }
 
+test "a taped line shows a climb while it cools, and then stays there" {
+  var system = plain_line.new()
+  system.set_fault(plain_line.tape, 1.0)
+  for rate in [26.47, 0.0] {
+    system.step(Flight { ..level, line_temperature: 280.0 }, 10.0)
+    (height, climbing) = (system.read(plain_line.altimeter), system.read(plain_line.climb))
+    expect height.indicated.is_near(5261.7, 0.1) and height.true_value == 5000.0
+    expect climbing.indicated.is_near(rate, 0.02) and climbing.true_value == 0.0
+    expect height.faults == [plain_line.tape] and climbing.faults == [plain_line.tape]
+  }
+}
+
 test "a kink makes the altimeter lag, but it gets there" {
   var system = light_aircraft(cruise(0.0))
   system.set_fault(kinked_tube, 0.75)
@@ -325,6 +339,19 @@ test "ice and a blockage each narrow what the other leaves, and both are listed"
   expect both.faults == [iced_port, taped_port]
 }
 
+test "a blockage doesn't change how fast ice grows or melts" {
+  cloud = Flight { ..level, liquid_water: 0.0005 }
+  var system = System.new([line_of(1, [pitot_mouth(0)])], [], cloud)
+  system.set_fault(blocked_mouth, each(0.0, 0.5, 1.0))
+  system.set_heater(0, 0, false)
+  system.step(cloud, 10.0)
+  expect system.severity(iced_mouth).is_near(0.2181, 0.0002)
+
+  system.set_heater(0, 0, true)
+  system.step(cloud, 1.0)
+  expect system.severity(iced_mouth).is_near(0.1345, 0.0002)
+}
+
 test "only an opening can have ice, and only a heated one has a switch" {
   var system = light_aircraft(cruise(0.0))
   for fault in [kinked_tube, cabin_leak] {
@@ -418,5 +445,16 @@ test "a refused sensor is named too" {
   expect light_aircraft(cruise(0.0), sensors) fails Refusal {
     reason: :no_such_part,
     message: "sensor 1: there is no chamber 2",
+  }
+}
+
+test "a system with no lines and no sensors flies, but has nothing to read" {
+  var system = System.new([], [], level)
+  system.step(high_cruise, 1.0)
+  system.jump(level)
+  expect system.read(0) fails Refusal { reason: :no_such_part, message: "there is no sensor 0" }
+  expect system.pressure(Tap { line: 0, chamber: 0 }) fails Refusal {
+    reason: :no_such_part,
+    message: "there is no line 0",
   }
 }

@@ -6,7 +6,8 @@ import /src/flight { Flight }
 import /src/passage { LeakSite, Opening, Passage }
 import /src/refusal { Refusal }
 import /src/sampler { SensorSettings }
-import /src/samples { drain, high_cruise, level, line_of, static_port }
+import /src/samples { drain, high_cruise, level, line_of, static_port, tube }
+import ./helpers/plain_line
 import ./sensors { climb, expect_sample, leak, panel, speed }
 
 const healthy_at_cruise = [10_000.0, 10_000.0, 133.89, 0.0]
@@ -78,11 +79,37 @@ test "a jump settles a leak, also at the point where the aircraft already is" {
   }
 }
 
+test "a chamber at the far end of a leaking line rests after a jump" {
+  fitting = Passage.leak_site(LeakSite { chamber: 1, faces: :cabin, bore: 0.003 })
+  layout = line_of(2, [static_port(0), fitting, tube(0, 1, 0.004, 5.0)])
+  var system = System.new([layout], plain_line.sensors_at(0) + plain_line.sensors_at(1), level)
+  (near_altimeter, far_altimeter, far_climb) = (0, 2, 3)
+  system.set_fault(leak, 0.3)
+  system.jump(high_cruise)
+  for _ in 0..2 {
+    expect system.read(near_altimeter).indicated.is_near(9210.4, 0.1)
+    expect system.read(far_altimeter).indicated.is_near(8165.7, 0.1)
+    expect system.read(far_climb).indicated.is_near(0.0, 0.02)
+    system.step(high_cruise, 0.1)
+  }
+}
+
 test "a jump settles a line that would take hours" {
   var system = aircraft()
   system.set_fault(blocked_port, 0.98)
   system.jump(high_cruise)
   expect_panel(system, healthy_at_cruise, 0.0, [blocked_port])
+}
+
+test "a jump settles through any blockage short of 1, though a step shows no flow" {
+  (blockage, after_jump) = each((0.9999999999999999, 10_000.0), (1.0, 5261.7))
+  var system = plain_line.new()
+  system.set_fault(plain_line.tape, blockage)
+  system.step(high_cruise, 10.0)
+  expect system.read(plain_line.altimeter).indicated.is_near(5261.7, 0.1)
+
+  system.jump(high_cruise)
+  expect system.read(plain_line.altimeter).indicated.is_near(after_jump, 0.1)
 }
 
 test "no ice grows or melts in a jump, whatever the weather there" {

@@ -8,8 +8,9 @@ import /src/flight { Flight }
 import /src/passage { LeakSite, Passage }
 import /src/refusal { Refusal }
 import /src/sampler { SensorSettings }
-import /src/samples { any_scale, level, line_of, pitot_mouth, static_port }
+import /src/samples { any_scale, high_cruise, level, line_of, pitot_mouth, static_port }
 import /src/sensor { AirspeedSensor, ClimbSensor, Sensor, Tap }
+import ./helpers/plain_line
 
 pub const static_tap = Tap { line: 0, chamber: 0 }
 pub const pitot_tap = Tap { line: 1, chamber: 0 }
@@ -319,6 +320,26 @@ test "a stuck sensor keeps its value through new settings, which give it new sam
   system.step(level, 1.0)
   expect system.shows(1) == shown and system.read(1).sample_time.is_near(1.9, 1e-6)
   expect system.read(1).faults == [bias(1), drift(1), stuck(1)]
+}
+
+test "a freed sensor shows its old value, with no fault, until its next sample" {
+  altimeter = plain_line.altimeter
+  var system = plain_line.new()
+  system.configure_sensor(altimeter, SensorSettings { period: 10.0 })
+  system.set_fault(stuck(altimeter), 1.0)
+  system.step(high_cruise, 12.0)
+  system.set_fault(stuck(altimeter), 0.0)
+  expect_sample(system, altimeter, 5000.0, 10.0)
+  freed = system.read(altimeter)
+  expect freed.true_value == 10_000.0 and freed.faults == []
+
+  system.jump(high_cruise)
+  expect system.read(altimeter) == freed
+  system.step(high_cruise, 7.9)
+  expect system.read(altimeter) == freed
+
+  system.step(high_cruise, 0.1)
+  expect_sample(system, altimeter, 10_000.0, 20.0)
 }
 
 test "a sealed line still jitters, and a stuck sensor doesn't" {

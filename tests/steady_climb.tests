@@ -11,6 +11,7 @@ import /src/samples {
   any_quick_line, any_scale, any_step, cruise, level, line_of, static_port, tube,
 }
 import /src/sensor { ClimbSensor, Sensor, Tap }
+import ./helpers/plain_line
 
 const low = Flight { ..cruise(3000.0), air_temperature: 260.0 }
 
@@ -70,6 +71,22 @@ test "both chambers of a leaking line show its climb, in uneven steps" {
   layout.chambers[0].volume = 5e-6
   (leak, shown) = each((0.1, 5.0), (0.3, 4.86))
   Climb { layout, leak, start: level }.expect_shown([0.02, each(0.001, 1e-6)], shown)
+}
+
+test "a climb sensor ignores a move of under a nanometer in one tick" {
+  (rate, short_step, shown) = each(
+    (0.0012, 0.005, 0.0012),
+    (0.0012, 1e-6, 0.0012),
+    (0.0008, 0.005, 0.0008),
+    (0.0008, 1e-6, 0.0),
+  )
+  var system = plain_line.new(lag: 1e-6)
+  for step in 0..=100 {
+    altitude = level.altitude + rate * (1.0 + F64(step) * short_step)
+    system.step(Flight { ..level, altitude }, if step == 0 { 1.0 } else { short_step })
+  }
+
+  expect system.read(plain_line.climb).indicated.is_near(shown, 0.00005)
 }
 
 // Returns the rate at which a chamber's settled altitude moves in a climb through this point. A
