@@ -109,7 +109,7 @@ export fn System.step(edit self, flight: Flight, seconds: F64) fails Refusal {
   // were.
   claim identical(@sensors, old @sensors)
   claim every at, sampler in old @samplers { is_kept(sampler, @samplers[at]) }
-  claim every at, line in old @lines { @lines[at].has_settings_of(line) }
+  claim every at, line in old @lines { @lines[at].has_conditions_except_ice_of(line) }
 
   // **Trapped air.** Any set of chambers whose ways out all stay shut keeps exactly the air it had.
   claim if Leg.new(old @flight, flight, seconds) returns flown {
@@ -176,7 +176,7 @@ fn fly_lines(edit lines: [Line], leg: Leg, tick: Int) {
   require 0 <= tick < leg.ticks
 
   claim every at, line in old lines { identical(line.ticked(leg, tick), lines[at]) }
-  claim every at, line in old lines { lines[at].has_settings_of(line) }
+  claim every at, line in old lines { lines[at].has_conditions_except_ice_of(line) }
   claim every at, line in old lines {
     every part: List<Int> {
       if line.stays_sealed(part, leg) {

@@ -122,7 +122,7 @@ spec fn System.pressure_after(self, tap: Tap, leg: Leg, ticks: Int) -> F64? {
 // Says whether one line is what the first few ticks of a leg make of another.
 spec fn has_flown(first: Line, line: Line, leg: Leg, ticks: Int) -> Bool {
   identical(first.flown(leg, ticks), line)
-    and line.has_settings_of(first)
+    and line.has_conditions_except_ice_of(first)
     and every part: List<Int> {
       if first.stays_sealed(part, leg) {
         line.stays_sealed(part, leg) and air_in(part, line.air) == air_in(part, first.air)

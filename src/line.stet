@@ -132,7 +132,7 @@ pub spec fn Line.differs_only_at(self, other: Line, passage: Int) -> Bool {
 pub fn Line.fly_tick(edit self, leg: Leg, tick: Int) {
   require 0 <= tick < leg.ticks
 
-  claim @has_settings_of(old self)
+  claim @has_conditions_except_ice_of(old self)
 
   // **Trapped air.** Any set of chambers whose ways out all stay shut keeps exactly the air it had.
   claim every part: List<Int> {
@@ -159,9 +159,9 @@ pub spec fn Line.flown(self, leg: Leg, ticks: Int) -> Line? {
   (try @flown(leg, ticks - 1)).ticked(leg, ticks - 1)
 }
 
-// Says whether two lines have the same parts, blockages, leaks and heater switches. Their ice may
-// differ, but only in openings.
-pub spec fn Line.has_settings_of(self, other: Line) -> Bool {
+// Says whether two lines have the same parts, blockages, leaks and heater switches, as a step
+// leaves them. Their ice may differ, but only in openings.
+pub spec fn Line.has_conditions_except_ice_of(self, other: Line) -> Bool {
   identical(@plumbing, other.plumbing) and every at, passage in @plumbing.passages {
     (own, others) = (@conditions[at], other.conditions[at])
     identical(
@@ -221,7 +221,8 @@ pub fn Line.settled(self, flight: Flight) -> Line? {
   line
 }
 
-// Says whether two lines have the same parts, faults and heater switches.
+// Says whether two lines have the same parts, ice, blockages, leaks and heater switches, as a jump
+// leaves them.
 pub spec fn Line.has_conditions_of(self, other: Line) -> Bool {
   identical(@plumbing, other.plumbing) and identical(@conditions, other.conditions)
 }
