@@ -4,22 +4,16 @@ import ./climb_meter { ClimbMeter }
 import ./fault { Condition, Fault, FaultKind, can_have }
 import ./flight { Flight, Leg }
 import ./ice
-import ./passage { Passage }
+import ./mass { add_air, kilograms, move_air, yoctograms }
 import ./plumbing { LineLayout, Plumbing }
 import ./reach { connected_chambers, find_regions, is_connected, is_joined, is_wall }
 import ./refusal { Refusal, check_index }
-import ./sealing { air_in, is_on_one_side, is_shut, leads_out, stays_shut }
-
-// A yoctogram is less than a molecule, so that no flow that matters is rounded away.
-const yoctograms_per_kg = 1e27
+import ./sealing { air_in, is_on_one_side, is_sealed, leads_out, stays_shut }
 
 pub type Line {
   pub readonly plumbing: Plumbing,
   pub readonly conditions: List<Condition>,  // One for each passage.
-
-  // Each chamber's air, in yoctograms. Flows are worked out in floats but moved as whole numbers,
-  // so rounding can't make or lose any air.
-  pub readonly air: List<i128>,
+  pub readonly air: List<i128>,              // Each chamber's, in yoctograms.
   temperature: F64,
   climb_meters: Map<Int, ClimbMeter> = Map(),  // The key is the sensor's number.
 } where conditions.size == plumbing.passages.size
@@ -46,9 +40,7 @@ pub spec fn Line.is_healthy_build_of(self, layout: LineLayout) -> Bool {
     }
 }
 
-pub fn Line.pressure(self, chamber: Int) -> F64 {
-  F64(@air[chamber]) / yoctograms_per_kg / @capacity(chamber)
-}
+pub fn Line.pressure(self, chamber: Int) -> F64 { kilograms(@air[chamber]) / @capacity(chamber) }
 
 pub fn Line.add_climb_meter(edit self, sensor: Int, chamber: Int, lag_seconds: F64) {
   @climb_meters[sensor] = ClimbMeter.new(chamber, lag_seconds, @pressure(chamber))
@@ -283,7 +275,7 @@ fn Line.even_out(edit self, region: [Int]) {
   }
 
   largest = region.max_by(chamber => @capacity(chamber)) else panic("a region has a chamber")
-  kg = F64(region.sum(chamber => @air[chamber])) / yoctograms_per_kg
+  kg = kilograms(region.sum(chamber => @air[chamber]))
   pressure = kg / region.sum(chamber => @capacity(chamber))
   for chamber in region {
     gain = yoctograms(pressure * @capacity(chamber)) - @air[chamber]
@@ -303,13 +295,13 @@ fn Line.tick(edit self, flight: Flight, seconds: F64) {
 
   (bores, around) = (clear_bores(@plumbing, @conditions), flight.surroundings())
   var carried = @plumbing.flows(bores, @pressures(), around, seconds)
-  @move_air(carried)
+  move_air(edit @air, @plumbing.passages, @conditions, carried)
 
   // Each correction starts from the air that the chambers really have, so it mends rounding too.
   var pressures = @pressures()
   for _ in 0..max_corrections {
     corrections = @plumbing.corrections(bores, carried, pressures, around, seconds) else break
-    @move_air(corrections)
+    move_air(edit @air, @plumbing.passages, @conditions, corrections)
     for at, correction in corrections { carried[at] += correction }
     pressures = @pressures()
   }
@@ -326,50 +318,10 @@ fn Line.advance_ice(edit self, flight: Flight, seconds: F64) {
 
 fn Line.pressures(self) -> List<F64> { List.filled_by(@air.size, chamber => @pressure(chamber)) }
 
-fn Line.move_air(edit self, flows: [F64]) {
-  claim every part: List<Int> {
-    if (old self).is_sealed(part) { air_in(part, @air) == air_in(part, old @air) }
-  }
-
-  for at, passage in @plumbing.passages {
-    if @conditions[at].is_open(passage) { transfer(edit @air, passage, yoctograms(flows[at])) }
-  }
-}
-
 pub spec fn Line.is_sealed(self, part: [Int]) -> Bool {
-  every at, passage in @plumbing.passages {
-    if leads_out(passage, part) { is_shut(passage, @conditions[at]) }
-  }
-}
-
-fn transfer(edit air: [i128], passage: Passage, amount: i128) {
-  claim every part: List<Int> {
-    leads_out(passage, part) or air_in(part, air) == air_in(part, old air)
-  }
-
-  add_air(edit air, passage.start(), -amount)
-  if passage.end() is :chamber(end) { add_air(edit air, end, amount) }
-}
-
-fn add_air(edit air: [i128], chamber: Int, amount: i128) {
-  claim every part: List<Int> {
-    air_in(part, air) == air_in(part, old air) + if part.has(chamber) { amount } else { 0 }
-  }
-
-  air[chamber] += amount
+  is_sealed(@plumbing.passages, @conditions, part)
 }
 
 fn clear_bores(plumbing: Plumbing, conditions: [Condition]) -> List<F64> {
   List.filled_by(conditions.size, at => conditions[at].clear_bore(plumbing.passages[at]))
-}
-
-// A float only converts to an Int, so this takes the last 18 digits separately.
-fn yoctograms(kg: F64) -> i128 {
-  split = 1_000_000_000_000_000_000
-  high = kg * (yoctograms_per_kg / F64(split))
-  i128(nearest(high.trunc())) * split + nearest((high - high.trunc()) * F64(split))
-}
-
-fn nearest(x: F64) -> Int {
-  x.round().to_int() else panic("checked inputs give finite flows")
 }

@@ -1,4 +1,4 @@
-import ./passage { LeakSite, Opening }
+import ./passage { LeakSite, Opening, Passage }
 import ./refusal { Refusal }
 import ./samples {
   cabin_fitting, cruise, drain, freezing_cloud, line_of, pitot_mouth, static_port, tube,

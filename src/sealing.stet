@@ -23,7 +23,13 @@ pub spec fn is_on_one_side(chambers: [Int], part: [Int]) -> Bool {
   every chamber in chambers { part.has(chamber) == part.has(chambers[0]) }
 }
 
-pub spec fn is_shut(passage: Passage, condition: Condition) -> Bool {
+pub spec fn is_sealed(passages: [Passage], conditions: [Condition], part: [Int]) -> Bool {
+  every at, passage in passages {
+    if leads_out(passage, part) { is_shut(passage, conditions[at]) }
+  }
+}
+
+spec fn is_shut(passage: Passage, condition: Condition) -> Bool {
   match passage {
     :tube(_) => condition.blockage >= 1.0
     :leak_site(_) => condition.leak <= 0.0
