@@ -6,11 +6,12 @@ import ./climb_meter { ClimbMeter }
 import ./fault { Condition, Fault, FaultKind, can_have }
 import ./flight { Flight, Leg }
 import ./ice
-import ./mass { add_air, kilograms, move_air, yoctograms }
+import ./mass { add_air, kilograms, yoctograms }
 import ./plumbing { LineLayout, Plumbing }
 import ./reach { connected_chambers, find_regions, is_connected, is_joined, is_wall }
 import ./refusal { Refusal, check_index }
 import ./sealing { air_in, is_on_one_side, is_sealed, leads_out, stays_shut }
+import ./solver
 
 pub type Line {
   pub readonly plumbing: Plumbing,
@@ -26,7 +27,7 @@ pub fn Line.new(layout: LineLayout, flight: Flight) -> Line {
 
   plumbing = Plumbing.new(layout)
   conditions = List.filled(plumbing.passages.size, Condition {})
-  pressures = plumbing.settled_pressures(clear_bores(plumbing, conditions), flight.surroundings())
+  pressures = solver.settled_pressures(plumbing, conditions, flight.surroundings())
   air = List.filled_by(pressures.size, chamber => {
     yoctograms(pressures[chamber] * plumbing.capacity(chamber, flight.line_temperature))
   })
@@ -34,11 +35,7 @@ pub fn Line.new(layout: LineLayout, flight: Flight) -> Line {
   Line { plumbing, conditions, air, temperature: flight.line_temperature }
 }
 
-pub fn Line.pressure(self, chamber: Int) -> F64 { kilograms(@air[chamber]) / @capacity(chamber) }
-
-fn Line.pressures(self) -> List<F64> { List.filled_by(@air.size, chamber => @pressure(chamber)) }
-
-fn Line.capacity(self, chamber: Int) -> F64 { @plumbing.capacity(chamber, @temperature) }
+pub fn Line.pressure(self, chamber: Int) -> F64 { @plumbing.pressure(chamber, @air, @temperature) }
 
 pub fn Line.add_climb_meter(edit self, sensor: Int, chamber: Int, lag_seconds: F64) {
   @climb_meters[sensor] = ClimbMeter.new(chamber, lag_seconds, @pressure(chamber))
@@ -46,8 +43,4 @@ pub fn Line.add_climb_meter(edit self, sensor: Int, chamber: Int, lag_seconds: F
 
 pub fn Line.climb_rate(self, sensor: Int) -> F64 {
   @climb_meters.get(sensor)?.rate else panic("each climb sensor has a meter on its line")
-}
-
-fn clear_bores(plumbing: Plumbing, conditions: [Condition]) -> List<F64> {
-  List.filled_by(conditions.size, at => conditions[at].clear_bore(plumbing.passages[at]))
 }

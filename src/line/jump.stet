@@ -14,7 +14,8 @@ pub fn Line.settle(edit self, flight: Flight) {
 
   @temperature = flight.line_temperature
   regions = find_regions(@plumbing.passages, @conditions, @air.size)
-  pressures = @plumbing.settled_pressures(@settling_bores(regions), flight.surroundings())
+  pressures =
+    solver.settled_pressures(@plumbing, @settling_conditions(regions), flight.surroundings())
   for region in regions {
     prove every part: List<Int> {
       if (old self).is_sealed(part) { @is_sealed(part) and is_on_one_side(region, part) }
@@ -25,7 +26,7 @@ pub fn Line.settle(edit self, flight: Flight) {
     if @has_way_out(region) { @fill(region, pressures) } else { @even_out(region) }
   }
 
-  settled = @pressures()
+  settled = @plumbing.pressures(@air, @temperature)
   for _, edit meter in @climb_meters { meter.rest(settled[meter.chamber]) }
 }
 
@@ -42,9 +43,9 @@ proof fn sealing_splits_no_region(line: Line, region: [Int], part: [Int]) {
 // A leak this slight is nothing beside any tube or opening, but a float still holds its flow.
 const slight_leak = 1e-70
 
-// Returns bores that lead to the same pressures as the real ones do. If all of a region's leaks are
-// slighter than `slight_leak`, only their proportions matter, so they're widened together.
-fn Line.settling_bores(self, regions: [List<Int>]) -> List<F64> {
+// Returns conditions that settle on the same pressures as the real ones. If all of a region's leaks
+// are slighter than `slight_leak`, only their proportions matter, so they're widened together.
+fn Line.settling_conditions(self, regions: [List<Int>]) -> List<Condition> {
   var conditions = copy @conditions
   for region in regions {
     var leaking = List<Int>()
@@ -59,7 +60,7 @@ fn Line.settling_bores(self, regions: [List<Int>]) -> List<F64> {
     }
   }
 
-  clear_bores(@plumbing, conditions)
+  conditions
 }
 
 fn Line.has_way_out(self, region: [Int]) -> Bool {
@@ -103,3 +104,5 @@ fn Line.even_out(edit self, region: [Int]) {
     add_air(edit @air, largest, -gain)
   }
 }
+
+fn Line.capacity(self, chamber: Int) -> F64 { @plumbing.capacity(chamber, @temperature) }

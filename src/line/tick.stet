@@ -18,26 +18,11 @@ pub fn Line.fly_tick(edit self, leg: Leg, tick: Int) {
   @tick(leg.flight_after(tick), leg.tick_seconds())
 }
 
-// Each correction about squares the error, so a dozen are enough even at the ends of the ranges.
-const max_corrections = 50
-
 fn Line.tick(edit self, flight: Flight, seconds: F64) {
   @temperature = flight.line_temperature
   @advance_ice(flight, seconds)
-
-  (bores, around) = (clear_bores(@plumbing, @conditions), flight.surroundings())
-  var carried = @plumbing.flows(bores, @pressures(), around, seconds)
-  move_air(edit @air, @plumbing.passages, @conditions, carried)
-
-  // Each correction starts from the air that the chambers really have, so it mends rounding too.
-  var pressures = @pressures()
-  for _ in 0..max_corrections {
-    corrections = @plumbing.corrections(bores, carried, pressures, around, seconds) else break
-    move_air(edit @air, @plumbing.passages, @conditions, corrections)
-    for at, correction in corrections { carried[at] += correction }
-    pressures = @pressures()
-  }
-
+  pressures =
+    solver.flow_for_tick(edit @air, @plumbing, @conditions, flight.surroundings(), seconds)
   for _, edit meter in @climb_meters { meter.follow(pressures[meter.chamber], seconds) }
 }
 
