@@ -2,11 +2,9 @@ import ./src/airspeed
 import ./src/atmosphere
 import ./src/flight { Air }
 import ./src/passage { LeakSite, Passage }
-import ./src/samples {
-  cabin_fitting, cruise, drain, freezing_cloud, high_cruise, level, line_of, pitot_mouth,
-  static_port, tube,
-}
 import ./src/sensor { AirspeedSensor, ClimbSensor }
+import ./tests/helpers/flights { cruise, freezing_cloud, high_cruise, level }
+import ./tests/helpers/parts { cabin_fitting, drain, line_of, pitot_mouth, static_port, tube }
 import ./tests/helpers/plain_line
 
 // A light aircraft has one pitot line and one static line, each with its sensors in chamber 1.

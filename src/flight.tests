@@ -1,5 +1,5 @@
 import ./refusal { Refusal }
-import ./samples { cruise }
+import /tests/helpers/flights { cruise }
 
 test "a leg moves steadily from one flight to the next" {
   leg = Leg.new(cruise(1000.0, 100.0), cruise(1020.0, 110.0), 2.0)

@@ -1,4 +1,4 @@
-import ./samples { freezing_cloud }
+import /tests/helpers/flights { freezing_cloud }
 
 const mouth = Opening {
   chamber: 0,

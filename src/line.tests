@@ -1,8 +1,7 @@
 import ./passage { LeakSite, Opening, Passage }
 import ./refusal { Refusal }
-import ./samples {
-  cabin_fitting, cruise, drain, freezing_cloud, line_of, pitot_mouth, static_port, tube,
-}
+import /tests/helpers/flights { cruise, freezing_cloud }
+import /tests/helpers/parts { cabin_fitting, drain, line_of, pitot_mouth, static_port, tube }
 
 fn Line.fly(edit self, leg: Leg) {
   for tick in 0..leg.ticks { @fly_tick(leg, tick) }

@@ -1,5 +1,6 @@
 import random
-import ./samples { any_scale, static_port, tube }
+import /tests/helpers/draws { any_scale }
+import /tests/helpers/parts { static_port, tube }
 
 test "a long tube follows Poiseuille's law" {
   expected = 1.225 * pi * 0.004.powi(4) / (128.0 * 1.7894e-5 * 10.0)

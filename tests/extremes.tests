@@ -7,8 +7,10 @@ import /src/flight { Air, Flight }
 import /src/passage { LeakSite, Opening, Passage }
 import /src/plumbing { Chamber, LineLayout }
 import /src/sampler { SensorSettings }
-import /src/samples { any_scale, cruise, line_of, tube }
 import /src/sensor { AirspeedSensor, ClimbSensor, Sensor, Tap }
+import ./helpers/draws { any_scale }
+import ./helpers/flights { cruise }
+import ./helpers/parts { line_of, tube }
 
 const chamber_count = 4
 

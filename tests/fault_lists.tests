@@ -2,7 +2,7 @@
 // order.
 
 import /src/flight { Flight }
-import /src/samples { level }
+import ./helpers/flights { level }
 import ./helpers/plain_line { altimeter, climb, tape }
 
 test "a fault that's cleared isn't listed while its error dies away" {

@@ -7,8 +7,9 @@ import /src/flight { Flight }
 import /src/passage { LeakSite, Opening, Passage }
 import /src/plumbing { LineLayout }
 import /src/sampler { SensorSettings }
-import /src/samples { any_quick_line, any_scale, any_step, line_of, pitot_mouth, static_port, tube }
 import /src/sensor { AirspeedSensor, ClimbSensor, Sensor, Tap }
+import ./helpers/draws { any_quick_line, any_scale, any_step }
+import ./helpers/parts { line_of, pitot_mouth, static_port, tube }
 
 const tap = Tap { line: 0, chamber: 0 }
 const fitting = Passage.leak_site(LeakSite { chamber: 0, faces: :cabin, bore: 0.003 })

@@ -6,7 +6,8 @@ import /src/flight { Flight }
 import /src/passage { LeakSite, Opening, Passage }
 import /src/refusal { Refusal }
 import /src/sampler { SensorSettings }
-import /src/samples { drain, high_cruise, level, line_of, static_port, tube }
+import ./helpers/flights { high_cruise, level }
+import ./helpers/parts { drain, line_of, static_port, tube }
 import ./helpers/plain_line
 import ./sensors { climb, expect_sample, leak, panel, speed }
 

@@ -7,8 +7,10 @@ import /src/fault { Fault, FaultKind }
 import /src/flight { Air, Flight }
 import /src/passage { LeakSite, Opening, Passage, Tube }
 import /src/plumbing { Chamber, LineLayout }
-import /src/samples { any_scale, cabin_fitting, cruise, line_of, static_port, tube }
 import /src/sensor { Tap }
+import ./helpers/draws { any_scale }
+import ./helpers/flights { cruise }
+import ./helpers/parts { cabin_fitting, line_of, static_port, tube }
 
 // The model's places are the chambers, and then each Air, whose volume is infinite.
 type Model { pipes: List<Pipe>, volumes: List<F64>, pressures: List<F64>, flight: Flight }

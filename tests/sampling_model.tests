@@ -8,8 +8,9 @@ import /src/atmosphere
 import /src/fault { Fault, FaultKind }
 import /src/flight { Flight, Leg }
 import /src/sampler { SensorSettings }
-import /src/samples { cruise, level, line_of }
 import /src/sensor { ClimbSensor, Sensor }
+import ./helpers/flights { cruise, level }
+import ./helpers/parts { line_of }
 import ./sensors { aircraft, climb, leak, pitot_tap, speed, static_tap }
 
 // It's about 2 ms, and its multiples are exact as floats.

@@ -8,8 +8,10 @@ import /src/flight { Flight }
 import /src/passage { LeakSite, Passage }
 import /src/refusal { Refusal }
 import /src/sampler { SensorSettings }
-import /src/samples { any_scale, high_cruise, level, line_of, pitot_mouth, static_port }
 import /src/sensor { AirspeedSensor, ClimbSensor, Sensor, Tap }
+import ./helpers/draws { any_scale }
+import ./helpers/flights { high_cruise, level }
+import ./helpers/parts { line_of, pitot_mouth, static_port }
 import ./helpers/plain_line
 
 pub const static_tap = Tap { line: 0, chamber: 0 }

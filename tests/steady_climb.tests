@@ -7,10 +7,10 @@ import /src/fault { Fault }
 import /src/flight { Flight }
 import /src/passage { LeakSite, Opening, Passage }
 import /src/plumbing { LineLayout }
-import /src/samples {
-  any_quick_line, any_scale, any_step, cruise, level, line_of, static_port, tube,
-}
 import /src/sensor { ClimbSensor, Sensor, Tap }
+import ./helpers/draws { any_quick_line, any_scale, any_step }
+import ./helpers/flights { cruise, level }
+import ./helpers/parts { line_of, static_port, tube }
 import ./helpers/plain_line
 
 const low = Flight { ..cruise(3000.0), air_temperature: 260.0 }

@@ -3,8 +3,9 @@
 import /pitot { System }
 import /src/fault { Fault }
 import /src/passage { LeakSite, Opening, Passage }
-import /src/samples { level, line_of, static_port, tube }
 import /src/sensor { Sensor, Tap }
+import ./helpers/flights { level }
+import ./helpers/parts { line_of, static_port, tube }
 
 const long_tube = tube(0, 1, 0.004, 6.0)
 const kink = Fault { kind: :blockage, line: 0, passage: 2 }

@@ -3,8 +3,9 @@
 
 import /pitot { System }
 import /src/fault { Fault }
-import /src/samples { level, line_of, static_port }
 import /src/sensor { ClimbSensor, Sensor, Tap }
+import ./flights { level }
+import ./parts { line_of, static_port }
 
 pub const altimeter = 0
 pub const climb = 1

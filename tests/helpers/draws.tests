@@ -1,72 +1,21 @@
-// Flights and parts that several files of tests use.
+// Draws random sizes, steps, and lines that settle quickly.
 
 import random
-import ./fault { Fault, FaultKind }
-import ./flight { Air, Flight }
-import ./passage { LeakSite, Opening, Passage, Tube }
-import ./plumbing { Chamber, LineLayout }
-
-// Mild, dry air, with the cabin at about 2,000 m.
-pub fn cruise(altitude: F64, true_airspeed: F64 = 100.0) -> Flight {
-  Flight {
-    altitude,
-    true_airspeed,
-    air_temperature: 280.0,
-    line_temperature: 290.0,
-    cabin_pressure: 80_000.0,
-  }
-}
-
-pub fn freezing_cloud(altitude: F64) -> Flight {
-  Flight { ..cruise(altitude), air_temperature: 258.15, liquid_water: 0.0005 }
-}
-
-// Two points of a flight in cold, dry air. Many tests start at the first.
-pub const level = Flight { ..cruise(5000.0), air_temperature: 260.0, cabin_pressure: 90_000.0 }
-
-pub const high_cruise = Flight {
-  altitude: 10_000.0,
-  true_airspeed: 220.0,
-  air_temperature: 223.0,
-  line_temperature: 280.0,
-  cabin_pressure: 75_000.0,
-}
-
-pub fn tube(from: Int, to: Int, bore: F64 = 0.004, length: F64 = 2.0) -> Passage {
-  :tube(Tube { from, to, bore, length })
-}
-
-pub fn static_port(chamber: Int) -> Passage {
-  :opening(Opening { chamber, faces: :outside, bore: 0.002, length: 0.003 })
-}
-
-pub fn pitot_mouth(chamber: Int) -> Passage {
-  :opening(Opening {
-    chamber,
-    faces: :oncoming,
-    bore: 0.005,
-    length: 0.02,
-    exposure: 1.0,
-    heating: 50.0,
-  })
-}
-
-pub fn drain(chamber: Int) -> Passage {
-  :opening(Opening { chamber, faces: :outside, bore: 0.0007, length: 0.001 })
-}
-
-pub fn cabin_fitting(chamber: Int) -> Passage {
-  :leak_site(LeakSite { chamber, faces: :cabin, bore: 0.001 })
-}
-
-// Each chamber holds 100 ml.
-pub fn line_of(chamber_count: Int, passages: [Passage]) -> LineLayout {
-  LineLayout { chambers: List.filled(chamber_count, Chamber { volume: 1e-4 }), passages }
-}
+import /src/fault { Fault, FaultKind }
+import /src/flight { Air, Flight }
+import /src/passage { LeakSite, Opening, Passage }
+import /src/plumbing { Chamber, LineLayout }
+import ./flights { cruise }
+import ./parts { tube }
 
 // Each power of ten in the range is as likely as any other.
 pub fn any_scale(edit rng: random.Rng, low: F64, high: F64) -> F64 {
   low * (high / low).pow(rng.float())
+}
+
+// Long steps, the shortest that there are, and any between are equally likely.
+pub fn any_step(edit rng: random.Rng) -> F64 {
+  [0.02, 1e-6, any_scale(edit rng, 1e-6, 0.02)][rng.below(3)]
 }
 
 // A line 0, with the faults that it's to be given, and a flight in which they stay as they are.
@@ -120,9 +69,4 @@ pub fn any_quick_line(edit rng: random.Rng) -> FaultyLine {
 
   chambers = List.filled_by(count, _ => Chamber { volume: any_scale(edit rng, 1e-7, 1e-5) })
   FaultyLine { layout: LineLayout { chambers, passages }, faults, flight }
-}
-
-// Long steps, the shortest that there are, and any between are equally likely.
-pub fn any_step(edit rng: random.Rng) -> F64 {
-  [0.02, 1e-6, any_scale(edit rng, 1e-6, 0.02)][rng.below(3)]
 }
