@@ -4,7 +4,9 @@ import ./src/flight { Air }
 import ./src/passage { LeakSite, Passage }
 import ./src/sensor { AirspeedSensor, ClimbSensor }
 import ./tests/helpers/flights { cruise, freezing_cloud, high_cruise, level }
-import ./tests/helpers/parts { cabin_fitting, drain, line_of, pitot_mouth, static_port, tube }
+import ./tests/helpers/parts {
+  cabin_fitting, drain, line_of, line_with_inlet, pitot_mouth, static_port, tube,
+}
 import ./tests/helpers/plain_line
 
 // A light aircraft has one pitot line and one static line, each with its sensors in chamber 1.
@@ -229,8 +231,7 @@ test "a kink makes the altimeter lag, but it gets there" {
 
 test "a restrictor slows the altimeter when a port suddenly clears, however long the steps" {
   steps = each(1, 20, 2000)
-  var line = line_of(2, [static_port(0), tube(0, 1, 0.0003, 0.0005)])
-  line.chambers[0].volume = 5e-6
+  line = line_with_inlet([static_port(0), tube(0, 1, 0.0003, 0.0005)])
   var system = System.new([line], [:altitude(Tap { line: 0, chamber: 1 })], cruise(0.0))
   tape = Fault { ..taped_port, line: 0 }
   system.set_fault(tape, 1.0)

@@ -4,18 +4,19 @@ import random
 import /pitot { System }
 import /src/fault { Fault }
 import /src/flight { Flight }
-import /src/passage { LeakSite, Opening, Passage }
+import /src/passage { Opening, Passage }
 import /src/plumbing { LineLayout }
 import /src/sampler { SensorSettings }
 import /src/sensor { AirspeedSensor, ClimbSensor, Sensor, Tap }
 import ./helpers/draws { any_quick_line, any_scale, any_step }
-import ./helpers/parts { line_of, pitot_mouth, static_port, tube }
+import ./helpers/parts {
+  line_of, line_with_inlet, long_tube, pitot_mouth, static_port, wide_fitting,
+}
 
 const tap = Tap { line: 0, chamber: 0 }
-const fitting = Passage.leak_site(LeakSite { chamber: 0, faces: :cabin, bore: 0.003 })
 
 data Parked {
-  layout: LineLayout = line_of(1, [static_port(0), fitting]),
+  layout: LineLayout = line_of(1, [static_port(0), wide_fitting(0)]),
   cabin_pressure: F64 = 101_325.0,
   sensor: Sensor = Sensor.altitude(tap),
   bias: F64 = 0.0,
@@ -63,8 +64,7 @@ test "a value that's plainly short of a half goes towards zero" {
 
 test "a half that the cabin's pressure makes goes away from zero" {
   vent = Passage.opening(Opening { chamber: 0, faces: :cabin, bore: 0.002, length: 0.003 })
-  var layout = line_of(2, [vent, tube(0, 1, 0.004, 6.0)])
-  layout.chambers[0].volume = 5e-6
+  layout = line_with_inlet([vent, long_tube(0, 1)])
   sensor = Sensor.altitude(Tap { ..tap, chamber: 1 })
   Parked { layout, cabin_pressure: 80_005.0, sensor, resolution: 10.0 }.expect_shown(1947.98)
 }

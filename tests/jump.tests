@@ -3,11 +3,11 @@
 import /pitot { System }
 import /src/fault { Fault }
 import /src/flight { Flight }
-import /src/passage { LeakSite, Opening, Passage }
+import /src/passage { Opening, Passage }
 import /src/refusal { Refusal }
 import /src/sampler { SensorSettings }
 import ./helpers/flights { high_cruise, level }
-import ./helpers/parts { drain, line_of, static_port, tube }
+import ./helpers/parts { drain, line_of, static_port, tube, wide_fitting }
 import ./helpers/plain_line
 import ./sensors { climb, expect_sample, leak, panel, speed }
 
@@ -16,7 +16,6 @@ const blocked_port = Fault { kind: :blockage, line: 0, passage: 0 }
 const iced_mouth = Fault { kind: :ice, line: 1, passage: 0 }
 
 fn aircraft() -> System {
-  fitting = Passage.leak_site(LeakSite { chamber: 0, faces: :cabin, bore: 0.003 })
   mouth = Passage.opening(Opening {
     chamber: 0,
     faces: :oncoming,
@@ -26,7 +25,11 @@ fn aircraft() -> System {
     heating: 80.0,
   })
 
-  System.new([line_of(1, [static_port(0), fitting]), line_of(1, [mouth, drain(0)])], panel, level)
+  System.new(
+    [line_of(1, [static_port(0), wide_fitting(0)]), line_of(1, [mouth, drain(0)])],
+    panel,
+    level,
+  )
 }
 
 fn climbing() -> System {
@@ -81,8 +84,7 @@ test "a jump settles a leak, also at the point where the aircraft already is" {
 }
 
 test "a chamber at the far end of a leaking line rests after a jump" {
-  fitting = Passage.leak_site(LeakSite { chamber: 1, faces: :cabin, bore: 0.003 })
-  layout = line_of(2, [static_port(0), fitting, tube(0, 1, 0.004, 5.0)])
+  layout = line_of(2, [static_port(0), wide_fitting(1), tube(0, 1, 0.004, 5.0)])
   var system = System.new([layout], plain_line.sensors_at(0) + plain_line.sensors_at(1), level)
   (near_altimeter, far_altimeter, far_climb) = (0, 2, 3)
   system.set_fault(leak, 0.3)

@@ -5,13 +5,12 @@ import random
 import /pitot { System }
 import /src/fault { Fault }
 import /src/flight { Flight }
-import /src/passage { LeakSite, Passage }
 import /src/refusal { Refusal }
 import /src/sampler { SensorSettings }
 import /src/sensor { AirspeedSensor, ClimbSensor, Sensor, Tap }
 import ./helpers/draws { any_scale }
 import ./helpers/flights { high_cruise, level }
-import ./helpers/parts { line_of, pitot_mouth, static_port }
+import ./helpers/parts { line_of, pitot_mouth, static_port, wide_fitting }
 import ./helpers/plain_line
 
 pub const static_tap = Tap { line: 0, chamber: 0 }
@@ -28,8 +27,11 @@ pub const panel: [Sensor; 4] = [
 ]
 
 pub fn aircraft() -> System {
-  fitting = Passage.leak_site(LeakSite { chamber: 0, faces: :cabin, bore: 0.003 })
-  System.new([line_of(1, [static_port(0), fitting]), line_of(1, [pitot_mouth(0)])], panel, level)
+  System.new(
+    [line_of(1, [static_port(0), wide_fitting(0)]), line_of(1, [pitot_mouth(0)])],
+    panel,
+    level,
+  )
 }
 
 pub fn expect_sample(system: System, sensor: Int, indicated: F64, time: F64) {

@@ -5,17 +5,15 @@ import /pitot { System }
 import /src/atmosphere
 import /src/fault { Fault }
 import /src/flight { Flight }
-import /src/passage { LeakSite, Opening, Passage }
+import /src/passage { Opening, Passage }
 import /src/plumbing { LineLayout }
 import /src/sensor { ClimbSensor, Sensor, Tap }
 import ./helpers/draws { any_quick_line, any_scale, any_step }
 import ./helpers/flights { cruise, level }
-import ./helpers/parts { line_of, static_port, tube }
+import ./helpers/parts { line_of, line_with_inlet, long_tube, static_port, wide_fitting }
 import ./helpers/plain_line
 
 const low = Flight { ..cruise(3000.0), air_temperature: 260.0 }
-
-const fitting = Passage.leak_site(LeakSite { chamber: 0, faces: :cabin, bore: 0.003 })
 
 const wide_port =
   Passage.opening(Opening { chamber: 0, faces: :outside, bore: 0.005, length: 0.003 })
@@ -47,28 +45,33 @@ fn Climb.expect_shown(self, steps: [F64], shown: F64) {
 }
 
 test "with a small leak, every climb sensor shows the climb, whatever the length of the frames" {
-  climb = Climb { layout: line_of(1, [fitting, static_port(0)]), leak: 0.1, start: low }
+  climb = Climb { layout: line_of(1, [wide_fitting(0), static_port(0)]), leak: 0.1, start: low }
   climb.expect_shown([each(0.001, 0.005, 0.02)], 5.0)
 }
 
 test "with a leak beside a wide port, every climb sensor shows the descent" {
-  descent = Climb { layout: line_of(1, [fitting, wide_port]), leak: 0.3, start: low, rate: -5.0 }
+  descent = Climb {
+    layout: line_of(1, [wide_fitting(0), wide_port]),
+    leak: 0.3,
+    start: low,
+    rate: -5.0,
+  }
+
   descent.expect_shown([0.02], -4.99)
 }
 
 test "a short step after each frame shows the same climb" {
-  climb = Climb { layout: line_of(1, [fitting, wide_port]), leak: 0.2, start: level }
+  climb = Climb { layout: line_of(1, [wide_fitting(0), wide_port]), leak: 0.2, start: level }
   climb.expect_shown([0.02, each(1e-5, 0.001)], 5.0)
 }
 
 test "short, even steps show the same climb" {
-  climb = Climb { layout: line_of(1, [fitting, wide_port]), leak: 0.05, start: level }
+  climb = Climb { layout: line_of(1, [wide_fitting(0), wide_port]), leak: 0.05, start: level }
   climb.expect_shown([0.0002], 5.0)
 }
 
 test "both chambers of a leaking line show its climb, in uneven steps" {
-  var layout = line_of(2, [fitting, static_port(0), static_port(0), tube(0, 1, 0.004, 6.0)])
-  layout.chambers[0].volume = 5e-6
+  layout = line_with_inlet([wide_fitting(0), static_port(0), static_port(0), long_tube(0, 1)])
   (leak, shown) = each((0.1, 5.0), (0.3, 4.86))
   Climb { layout, leak, start: level }.expect_shown([0.02, each(0.001, 1e-6)], shown)
 }

@@ -2,21 +2,18 @@
 
 import /pitot { System }
 import /src/fault { Fault }
-import /src/passage { LeakSite, Opening, Passage }
+import /src/passage { Opening, Passage }
 import /src/sensor { Sensor, Tap }
 import ./helpers/flights { level }
-import ./helpers/parts { line_of, static_port, tube }
+import ./helpers/parts { line_of, line_with_inlet, long_tube, static_port, tube, wide_fitting }
 
-const long_tube = tube(0, 1, 0.004, 6.0)
 const kink = Fault { kind: :blockage, line: 0, passage: 2 }
 const leak = Fault { kind: :leak, line: 0, passage: 3 }
 
-fn fitting(chamber: Int) -> Passage { :leak_site(LeakSite { chamber, faces: :cabin, bore: 0.003 }) }
 fn altimeter(chamber: Int) -> Sensor { :altitude(Tap { line: 0, chamber }) }
 
-fn static_line(joining: Passage = long_tube, inlet: Passage = fitting(1)) -> System {
-  var line = line_of(2, [static_port(0), static_port(0), joining, inlet])
-  line.chambers[0].volume = 5e-6
+fn static_line(joining: Passage = long_tube(0, 1), to_cabin: Passage = wide_fitting(1)) -> System {
+  line = line_with_inlet([static_port(0), static_port(0), joining, to_cabin])
   System.new([line], [altimeter(0), altimeter(1)], level)
 }
 
@@ -34,7 +31,7 @@ fn expect_readings(system: System, altitudes: [F64], faults: [Fault]) {
 }
 
 test "a large leak meets turbulent friction, whatever the steps and whichever way the tube runs" {
-  system = static_line(each(long_tube, tube(1, 0, 0.004, 6.0)))
+  system = static_line(each(long_tube(0, 1), long_tube(1, 0)))
   (severity, altitudes) = each((0.5, [4715.0, 2695.0]), (1.0, [4404.0, 1187.0]))
   expect_readings(after_leaking(system, severity, steps: each(1, 250)), altitudes, [leak])
 }
@@ -52,12 +49,16 @@ test "a small leak's flow stays laminar" {
 }
 
 test "a fast flow through short ports meets a little more friction" {
-  expect_readings(after_leaking(static_line(inlet: fitting(0)), 0.5), [4524.0, 4524.0], [leak])
+  expect_readings(
+    after_leaking(static_line(to_cabin: wide_fitting(0)), 0.5),
+    [4524.0, 4524.0],
+    [leak],
+  )
 }
 
 test "a long opening has turbulent friction too" {
   port = Passage.opening(Opening { chamber: 0, faces: :outside, bore: 0.004, length: 6.0 })
-  var system = System.new([line_of(1, [port, fitting(0)])], [altimeter(0)], level)
+  var system = System.new([line_of(1, [port, wide_fitting(0)])], [altimeter(0)], level)
   crack = Fault { ..leak, passage: 1 }
   system.set_fault(crack, 0.5)
   system.step(level, 5.0)
@@ -72,7 +73,7 @@ test "friction goes by the bore that a blockage leaves" {
 
 test "a new line settles with turbulent friction" {
   vent = Passage.opening(Opening { chamber: 1, faces: :cabin, bore: 0.0015, length: 0.0 })
-  expect_readings(static_line(inlet: vent), [4715.0, 2695.0], [])
+  expect_readings(static_line(to_cabin: vent), [4715.0, 2695.0], [])
 }
 
 // These altitudes are from a separate solver, with implicit ticks of 5 ms and laminar friction
