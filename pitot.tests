@@ -8,6 +8,7 @@ import ./tests/helpers/parts {
   cabin_fitting, drain, line_of, line_with_inlet, pitot_mouth, static_port, tube,
 }
 import ./tests/helpers/plain_line
+import ./tests/helpers/readings { indicated }
 
 // A light aircraft has one pitot line and one static line, each with its sensors in chamber 1.
 const pitot_tap = Tap { line: 0, chamber: 1 }
@@ -37,15 +38,14 @@ fn light_aircraft(flight: Flight, sensors: [Sensor] = panel) -> System {
   System.new([pitot_line, static_line], sensors, flight)
 }
 
-fn System.shows(self, sensor: Int) -> F64 { @read(sensor).indicated }
-fn System.error(self, sensor: Int) -> F64 { @shows(sensor) - @read(sensor).true_value }
+fn System.error(self, sensor: Int) -> F64 { indicated(self, sensor) - @read(sensor).true_value }
 
 test "healthy instruments start on the true values" {
   flight = each(cruise(-300.0, 0.0), cruise(3000.0), cruise(18_000.0, 650.0))
   system = light_aircraft(flight)
   expect system.error(speed).abs() <= 0.0003 * flight.true_airspeed
   expect system.read(altimeter).true_value == flight.altitude
-  expect system.error(altimeter).abs() < 1e-5 and system.shows(climb) == 0.0
+  expect system.error(altimeter).abs() < 1e-5 and indicated(system, climb) == 0.0
 }
 
 // The true and the indicated speed share their formulas, so their agreeing doesn't show them right.
@@ -76,7 +76,7 @@ test "healthy instruments lag a little in a climb, and then settle" {
 test "after one time constant, the climb needle has gone 63% of the way" {
   var system = light_aircraft(cruise(1000.0))
   system.step(cruise(980.0), 2.0)
-  expect system.shows(climb).is_near(-6.32, 0.03)
+  expect indicated(system, climb).is_near(-6.32, 0.03)
 }
 
 test "each climb sensor has its own lag" {
@@ -85,7 +85,7 @@ test "each climb sensor has its own lag" {
   system.step(cruise(1030.0), 3.0)
 
   // That's 10 * (1 - exp(-3 / lag)).
-  for sensor, rate in [9.98, 6.32, 2.83] { expect system.shows(sensor).is_near(rate, 0.02) }
+  for sensor, rate in [9.98, 6.32, 2.83] { expect indicated(system, sensor).is_near(rate, 0.02) }
 }
 
 test "a needle that's quicker than a tick follows a steep dive, and doesn't overshoot" {
@@ -95,10 +95,10 @@ test "a needle that's quicker than a tick follows a steep dive, and doesn't over
     was_at = atmosphere.altitude_at(system.pressure(static_tap))
     system.step(cruise(1000.0 - 0.4 * F64(step)), 0.004)
     line_rate = (atmosphere.altitude_at(system.pressure(static_tap)) - was_at) / 0.004
-    expect system.shows(0).is_near(line_rate, 1e-6)
+    expect indicated(system, 0).is_near(line_rate, 1e-6)
   }
 
-  expect system.shows(0).is_near(-100.0, 0.1)
+  expect indicated(system, 0).is_near(-100.0, 0.1)
 }
 
 test "ice and the climb needle keep time, even in steps that are shorter than a tick" {
@@ -111,7 +111,7 @@ test "ice and the climb needle keep time, even in steps that are shorter than a 
 
   // The mouth has swept up 0.1 kg/m², which is 0.109 mm of its 2.5 mm radius.
   expect system.severity(iced_mouth).is_near(0.0436, 0.0001)
-  expect system.shows(climb).is_near(6.32, 0.03)
+  expect indicated(system, climb).is_near(6.32, 0.03)
 }
 
 test "a pinhole leaks even in the shortest steps" {
@@ -123,7 +123,7 @@ test "a pinhole leaks even in the shortest steps" {
   system.step(cruise(23_000.0), 1.0)
   system.set_fault(Fault { kind: :leak, line: 0, passage: 0 }, 1.0)
   for _ in 0..steps { system.step(cruise(23_000.0), 0.01 / F64(steps)) }
-  expect system.shows(0).is_near(0.245, 0.001)
+  expect indicated(system, 0).is_near(0.245, 0.001)
 }
 
 // Air flows through both lines from chamber 0 to chamber 1, so all four pressures differ.
@@ -143,9 +143,10 @@ test "each sensor reads the chambers that it taps" {
   ])
 
   system.step(cruise(1000.0), 0.1)
-  expect system.shows(speed) == airspeed.calibrated(system.pressure(other) - system.pressure(tap))
-  expect system.shows(altimeter) == atmosphere.altitude_at(system.pressure(tap))
-  expect system.shows(climb).abs() < 1e-5
+  expect indicated(system, speed)
+    == airspeed.calibrated(system.pressure(other) - system.pressure(tap))
+  expect indicated(system, altimeter) == atmosphere.altitude_at(system.pressure(tap))
+  expect indicated(system, climb).abs() < 1e-5
 }
 
 test "a sensor has to be connected to a chamber that exists" {
@@ -171,32 +172,32 @@ test "with the mouth blocked, the drain lets the airspeed fall to zero" {
   var system = light_aircraft(cruise(3000.0))
   system.set_fault(blocked_mouth, 1.0)
   system.step(cruise(3000.0), 0.3)
-  expect 30.0 < system.shows(speed) < 80.0
+  expect 30.0 < indicated(system, speed) < 80.0
 
   system.step(cruise(3000.0), 5.0)
-  expect system.shows(speed) < 0.01 and system.error(altimeter).abs() < 1e-5
+  expect indicated(system, speed) < 0.01 and system.error(altimeter).abs() < 1e-5
 }
 
 test "with the drain blocked too, the airspeed follows altitude and not speed" {
   var system = light_aircraft(cruise(3000.0))
-  first = system.shows(speed)
+  first = indicated(system, speed)
   for fault in [blocked_mouth, blocked_drain] { system.set_fault(fault, 1.0) }
   system.step(cruise(3000.0, 50.0), 5.0)
-  expect system.shows(speed) == first
+  expect indicated(system, speed) == first
 
   system.step(cruise(3300.0, 50.0), 5.0)
-  expect system.shows(speed) > first + 20.0
+  expect indicated(system, speed) > first + 20.0
 
   system.step(cruise(2700.0, 50.0), 5.0)
-  expect system.shows(speed) < first - 20.0
+  expect indicated(system, speed) < first - 20.0
 }
 
 test "a taped static port freezes the altimeter, and the airspeed reads low in a climb" {
   var system = light_aircraft(cruise(0.0))
-  first = system.shows(altimeter)
+  first = indicated(system, altimeter)
   system.set_fault(taped_port, 1.0)
   system.step(cruise(200.0), 20.0)
-  expect system.shows(altimeter) == first and system.shows(climb) == 0.0
+  expect indicated(system, altimeter) == first and indicated(system, climb) == 0.0
   expect system.error(speed) < -15.0
 }
 
@@ -240,7 +241,7 @@ test "a restrictor slows the altimeter when a port suddenly clears, however long
 
   // 31 kPa drives 14.3 mg/s through the 0.3 mm hole. In 0.1 s that's 1.17% of the air, or 99 m.
   for _ in 0..steps { system.step(cruise(3000.0), 0.1 / F64(steps)) }
-  expect system.shows(0).is_near(99.0, 2.0)
+  expect indicated(system, 0).is_near(99.0, 2.0)
 }
 
 test "a leak from a pressurized cabin makes altitude and airspeed read low, until it's mended" {
@@ -297,7 +298,7 @@ test "an unheated mouth ices over in a cloud, and its heater clears it" {
   system.step(cloud, 20.0)
   expect -70.0 < system.error(speed) < -20.0
   system.step(cloud, 10.0)
-  expect system.severity(iced_mouth) == 1.0 and system.shows(speed) < 0.01
+  expect system.severity(iced_mouth) == 1.0 and indicated(system, speed) < 0.01
 
   system.set_heater(0, 0, true)
   system.step(cloud, 15.0)

@@ -3,37 +3,21 @@
 import /pitot { System }
 import /src/fault { Fault }
 import /src/flight { Flight }
-import /src/passage { Opening, Passage }
 import /src/refusal { Refusal }
 import /src/sampler { SensorSettings }
 import ./helpers/flights { high_cruise, level }
-import ./helpers/parts { drain, line_of, static_port, tube, wide_fitting }
+import ./helpers/panel { aircraft, climb, expect_sample, leak, speed }
+import ./helpers/parts { drain, line_of, pitot_mouth, static_port, tube, wide_fitting }
 import ./helpers/plain_line
-import ./sensors { climb, expect_sample, leak, panel, speed }
 
 const healthy_at_cruise = [10_000.0, 10_000.0, 133.89, 0.0]
 const blocked_port = Fault { kind: :blockage, line: 0, passage: 0 }
 const iced_mouth = Fault { kind: :ice, line: 1, passage: 0 }
 
-fn aircraft() -> System {
-  mouth = Passage.opening(Opening {
-    chamber: 0,
-    faces: :oncoming,
-    bore: 0.005,
-    length: 0.02,
-    exposure: 1.0,
-    heating: 80.0,
-  })
-
-  System.new(
-    [line_of(1, [static_port(0), wide_fitting(0)]), line_of(1, [mouth, drain(0)])],
-    panel,
-    level,
-  )
-}
+fn drained_aircraft() -> System { aircraft([pitot_mouth(0, heating: 80.0), drain(0)]) }
 
 fn climbing() -> System {
-  var system = aircraft()
+  var system = drained_aircraft()
   system.step(Flight { ..level, altitude: 5100.0 }, 10.0)
   expect_sample(system, climb, 10.0, 10.0)
   system
@@ -47,7 +31,7 @@ fn expect_panel(system: System, shown: [F64], time: F64, faults: [Fault]) {
 }
 
 test "after a jump, healthy instruments show the new point at once, and stay there" {
-  var system = aircraft()
+  var system = drained_aircraft()
   system.jump(high_cruise)
   for time in [0.0, 10.0] {
     expect_panel(system, healthy_at_cruise, time, [])
@@ -71,7 +55,7 @@ test "a jump ends a climb, and the next step starts from its point" {
 }
 
 test "a jump settles a leak, also at the point where the aircraft already is" {
-  var system = aircraft()
+  var system = drained_aircraft()
   system.set_fault(leak, 0.2)
   system.jump(level)
   expect_panel(system, [4944.8, 4944.8, 73.03, 0.0], 0.0, [leak])
@@ -98,7 +82,7 @@ test "a chamber at the far end of a leaking line rests after a jump" {
 }
 
 test "a jump settles a line that would take hours" {
-  var system = aircraft()
+  var system = drained_aircraft()
   system.set_fault(blocked_port, 0.98)
   system.jump(high_cruise)
   expect_panel(system, healthy_at_cruise, 0.0, [blocked_port])
@@ -116,7 +100,7 @@ test "a jump settles through any blockage short of 1, though a step shows no flo
 }
 
 test "no ice grows or melts in a jump, whatever the weather there" {
-  var system = aircraft()
+  var system = drained_aircraft()
   system.set_heater(1, 0, false)
   system.set_fault(iced_mouth, 0.8)
   system.jump(Flight { ..high_cruise, liquid_water: 0.0005 })
@@ -134,18 +118,18 @@ test "no ice grows or melts in a jump, whatever the weather there" {
 }
 
 test "a sealed port keeps its air through a jump, even if its ice would thaw there" {
-  var system = aircraft()
+  var system = drained_aircraft()
   system.set_fault(each(blocked_port, Fault { ..blocked_port, kind: :ice }), 1.0)
   system.jump(Flight { ..high_cruise, air_temperature: 300.0 })
 
   // The air has cooled from 290 K to 280 K, and so from 54,020 Pa to 52,157 Pa.
   expect_sample(system, 0, 5261.7, 0.0)
   system.jump(level)
-  expect system.read(0).indicated == aircraft().read(0).indicated
+  expect system.read(0).indicated == drained_aircraft().read(0).indicated
 }
 
 test "only a sensor with no period samples in a jump, and no drift builds up" {
-  var system = aircraft()
+  var system = drained_aircraft()
   system.set_fault(Fault { kind: :drift, sensor: 0 }, 20.0)
   system.configure_sensor(1, SensorSettings { period: 0.4 })
   system.step(level, 1.0)
@@ -160,7 +144,7 @@ test "only a sensor with no period samples in a jump, and no drift builds up" {
 }
 
 test "a jump there and back changes no later sample's time or noise" {
-  var jumped = aircraft()
+  var jumped = drained_aircraft()
   jumped.configure_sensor(0, SensorSettings { period: 0.02, noise: 10.0, seed: 7 })
   var stayed = copy jumped
   for step in 1..=100 {

@@ -10,8 +10,8 @@ import /src/flight { Flight, Leg }
 import /src/sampler { SensorSettings }
 import /src/sensor { ClimbSensor, Sensor }
 import ./helpers/flights { cruise, level }
+import ./helpers/panel { aircraft, climb, leak, pitot_tap, speed, static_tap }
 import ./helpers/parts { line_of }
-import ./sensors { aircraft, climb, leak, pitot_tap, speed, static_tap }
 
 // It's about 2 ms, and its multiples are exact as floats.
 const beat = 1.0 / 512.0

@@ -1,5 +1,4 @@
-// Two altimeters, an airspeed sensor and a climb sensor share a static line, and each has its own
-// samples.
+// Each sensor has its own samples, with its own settings and faults.
 
 import random
 import /pitot { System }
@@ -7,38 +6,11 @@ import /src/fault { Fault }
 import /src/flight { Flight }
 import /src/refusal { Refusal }
 import /src/sampler { SensorSettings }
-import /src/sensor { AirspeedSensor, ClimbSensor, Sensor, Tap }
 import ./helpers/draws { any_scale }
 import ./helpers/flights { high_cruise, level }
-import ./helpers/parts { line_of, pitot_mouth, static_port, wide_fitting }
+import ./helpers/panel { aircraft, climb, expect_sample, leak, pitot_tap, speed, static_tap }
 import ./helpers/plain_line
-
-pub const static_tap = Tap { line: 0, chamber: 0 }
-pub const pitot_tap = Tap { line: 1, chamber: 0 }
-
-pub const speed = 2
-pub const climb = 3
-
-pub const panel: [Sensor; 4] = [
-  :altitude(static_tap),
-  :altitude(static_tap),
-  :airspeed(AirspeedSensor { pitot_tap, static_tap }),
-  :climb_rate(ClimbSensor { tap: static_tap, lag: 1.0 }),
-]
-
-pub fn aircraft() -> System {
-  System.new(
-    [line_of(1, [static_port(0), wide_fitting(0)]), line_of(1, [pitot_mouth(0)])],
-    panel,
-    level,
-  )
-}
-
-pub fn expect_sample(system: System, sensor: Int, indicated: F64, time: F64) {
-  reading = system.read(sensor)
-  expect reading.indicated.is_near(indicated, if sensor < speed { 0.1 } else { 0.02 })
-  expect reading.sample_time.is_near(time, 1e-6)
-}
+import ./helpers/readings { indicated }
 
 test "a sensor samples as it's made, and at each step's end" {
   var system = aircraft(), time = 0.0
@@ -124,8 +96,6 @@ fn with_noisy_altimeters(settings: SensorSettings = noisy) -> System {
   system
 }
 
-fn System.shows(self, sensor: Int) -> F64 { @read(sensor).indicated }
-
 fn mean(values: [F64]) -> F64 { values.sum() / F64(values.size) }
 
 fn covariance(a: [F64], b: [F64]) -> F64 {
@@ -140,7 +110,7 @@ test "noise is normal, and independent between samples and between sensors with 
   var system = with_noisy_altimeters(), errors = List.filled(2, List<F64>())
   for _ in 0..10_000 {
     system.step(level, 0.02)
-    for sensor in 0..2 { errors[sensor].push(system.shows(sensor) - 5000.0) }
+    for sensor in 0..2 { errors[sensor].push(indicated(system, sensor) - 5000.0) }
   }
 
   // The last two would show one sensor's draws following the other's.
@@ -163,16 +133,16 @@ test "noise depends on the seed, and not on the length of the steps" {
   long.step(level, 200.0)
   reseeded.step(level, 200.0)
   for sensor in 0..2 {
-    expect long.shows(sensor).is_near(short.shows(sensor), 0.001)
+    expect indicated(long, sensor).is_near(indicated(short, sensor), 0.001)
     expect long.read(sensor).sample_time.is_near(200.0, 1e-6)
     expect short.read(sensor).sample_time.is_near(200.0, 1e-6)
-    expect not reseeded.shows(sensor).is_near(long.shows(sensor), 0.001)
+    expect not indicated(reseeded, sensor).is_near(indicated(long, sensor), 0.001)
   }
 }
 
 test "every bit of a seed counts" {
   other = SensorSettings { ..noisy, seed: noisy.seed ^ (u64(1) << each(0..64)) }
-  expect with_noisy_altimeters(other).shows(0) != with_noisy_altimeters().shows(0)
+  expect indicated(with_noisy_altimeters(other), 0) != indicated(with_noisy_altimeters(), 0)
 }
 
 test "giving the same settings again starts the draws again" {
@@ -180,7 +150,7 @@ test "giving the same settings again starts the draws again" {
   again.step(level, 0.51)
   again.configure_sensor(0, noisy)
   for _ in 0..3 {
-    expect again.shows(0).is_near(first.shows(0), 1e-6)
+    expect indicated(again, 0).is_near(indicated(first, 0), 1e-6)
     first.step(level, 0.02)
     again.step(level, 0.02)
   }
@@ -281,8 +251,6 @@ test "a drift grows from when it's set, and goes on through new settings" {
   expect_sample(system, climb, 1.5, 6.0)
 }
 
-pub const leak = Fault { kind: :leak, line: 0, passage: 1 }
-
 // An older C caller leaves `sensor` as it happens to be.
 test "the fields of a fault that don't apply are ignored" {
   junk = each(-1, 1, 99)
@@ -317,12 +285,12 @@ test "a stuck sensor hides its other faults' errors, but still lists them" {
 
 test "a stuck sensor keeps its value through new settings, which give it new sample times" {
   var system = with_noisy_altimeters()
-  shown = system.shows(1)
+  shown = indicated(system, 1)
   for fault in [stuck(1), drift(1), bias(1)] { system.set_fault(fault, 1.0) }
   system.step(level, 1.0)
   system.configure_sensor(1, SensorSettings { period: 0.3, resolution: 1000.0 })
   system.step(level, 1.0)
-  expect system.shows(1) == shown and system.read(1).sample_time.is_near(1.9, 1e-6)
+  expect indicated(system, 1) == shown and system.read(1).sample_time.is_near(1.9, 1e-6)
   expect system.read(1).faults == [bias(1), drift(1), stuck(1)]
 }
 
@@ -351,17 +319,17 @@ test "a sealed line still jitters, and a stuck sensor doesn't" {
   spared.set_fault(Fault { kind: :blockage, line: 0, passage: 0 }, 1.0)
   var faulty = copy spared, held = 0.0
   for step in 1..=250 {
-    last = faulty.shows(1)
+    last = indicated(faulty, 1)
     spared.step(level, 0.02)
     faulty.step(level, 0.02)
 
-    expect faulty.shows(0) == if 50 < step <= 150 { held } else { spared.shows(0) }
-    expect faulty.shows(1) != last
+    expect indicated(faulty, 0) == if 50 < step <= 150 { held } else { indicated(spared, 0) }
+    expect indicated(faulty, 1) != last
     for sensor in 1..4 { expect faulty.read(sensor) == spared.read(sensor) }
     for tap in [static_tap, pitot_tap] { expect faulty.pressure(tap) == spared.pressure(tap) }
 
     if step == 50 {
-      held = faulty.shows(0)
+      held = indicated(faulty, 0)
       faulty.set_fault(stuck(0), 1.0)
     }
 

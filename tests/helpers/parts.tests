@@ -13,15 +13,8 @@ pub fn static_port(chamber: Int) -> Passage {
   :opening(Opening { chamber, faces: :outside, bore: 0.002, length: 0.003 })
 }
 
-pub fn pitot_mouth(chamber: Int) -> Passage {
-  :opening(Opening {
-    chamber,
-    faces: :oncoming,
-    bore: 0.005,
-    length: 0.02,
-    exposure: 1.0,
-    heating: 50.0,
-  })
+pub fn pitot_mouth(chamber: Int, heating: F64 = 50.0) -> Passage {
+  :opening(Opening { chamber, faces: :oncoming, bore: 0.005, length: 0.02, exposure: 1.0, heating })
 }
 
 pub fn drain(chamber: Int) -> Passage {
