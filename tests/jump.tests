@@ -1,10 +1,20 @@
-// Jumps between two points of a flight. The pitot line has a drain and a strong heater.
+// Jumps between two points of a flight, and then on random lines. tests/model.tests compares jumps
+// with the slow model.
 
+import random
 import /pitot { System }
 import /src/fault { Fault }
-import /src/flight { Flight }
+import /src/flight { Air, Flight }
+import /src/passage { LeakSite, Passage }
+import /src/plumbing { Chamber, LineLayout }
 import /src/refusal { Refusal }
 import /src/sampler { SensorSettings }
+import /src/sensor { Tap }
+import ./helpers/draws { any_scale }
+import ./helpers/extreme_draws {
+  chamber_count, extreme_flight, extreme_layout, pick, possible_faults, quick_sensors_at,
+  set_extreme_fault,
+}
 import ./helpers/flights { high_cruise, level }
 import ./helpers/panel { aircraft, climb, expect_sample, leak, speed }
 import ./helpers/parts { drain, line_of, pitot_mouth, static_port, tube, wide_fitting }
@@ -14,6 +24,7 @@ const healthy_at_cruise = [10_000.0, 10_000.0, 133.89, 0.0]
 const blocked_port = Fault { kind: :blockage, line: 0, passage: 0 }
 const iced_mouth = Fault { kind: :ice, line: 1, passage: 0 }
 
+// Its pitot line has a drain and a strong heater.
 fn drained_aircraft() -> System { aircraft([pitot_mouth(0, heating: 80.0), drain(0)]) }
 
 fn climbing() -> System {
@@ -174,4 +185,66 @@ test "a jump to a point that a step would refuse changes nothing" {
   var system = climbing()
   expect system.jump(flight) fails Refusal { reason: :out_of_range, message }
   for sensor in 0..4 { expect system.read(sensor) == climbing().read(sensor) }
+}
+
+test "after a jump, level flight leaves the pressures where they are, unless the ice changes" (
+  seed: u32,
+) {
+  var rng = random.new(seed)
+  layout = extreme_layout(edit rng)
+  faults = possible_faults(layout.passages)
+  var system = System.new([layout], quick_sensors_at(0), extreme_flight(edit rng))
+  for _ in 0..30 {
+    set_extreme_fault(edit rng, edit system, layout.passages)
+    flight = extreme_flight(edit rng)
+    before = faults.map(fault => system.severity(fault))
+    system.jump(flight)
+    expect faults.map(fault => system.severity(fault)) == before
+    for sensor in 0..3 { expect system.read(sensor).indicated.is_finite() }
+
+    jumped = copy system
+    system.step(flight, pick(edit rng, [1e-6, 0.005, 0.1]))
+    has_same_ice = faults.map(fault => system.severity(fault)) == before
+    for chamber in 0..chamber_count {
+      tap = Tap { line: 0, chamber }
+      expect 149.0 < jumped.pressure(tap) < 9.4e6
+      if has_same_ice {
+        expect (system.pressure(tap) / jumped.pressure(tap)).is_near(1.0, 1e-7)
+      }
+    }
+  }
+}
+
+// Three hundred chambers in a row, with tubes across, and a few ways out.
+test "a long line is settled after a jump" (seed: u32) {
+  var rng = random.new(seed)
+  count = 300
+  var passages = List<Passage>()
+  for at in 1..count {
+    (bore, length) = (any_scale(edit rng, 1e-4, 0.025), any_scale(edit rng, 1e-3, 10.0))
+    passages.push(tube(at - 1, at, bore, length))
+    if rng.below(30) == 0 { passages.push(tube(rng.below(at), at, bore, length)) }
+  }
+
+  first_site = passages.size
+  passages += Air.all.map(faces => Passage.leak_site(LeakSite {
+    chamber: rng.below(count),
+    faces,
+    bore: 0.025,
+  }))
+
+  chambers = List.filled(count, Chamber { volume: 1e-7 })
+  var system = System.new([LineLayout { chambers, passages }], [], extreme_flight(edit rng))
+  for passage in first_site..passages.size {
+    system.set_fault(Fault { kind: :leak, line: 0, passage }, any_scale(edit rng, 0.01, 1.0))
+  }
+
+  flight = extreme_flight(edit rng)
+  system.jump(flight)
+  jumped = copy system
+  system.step(flight, 0.05)
+  for chamber in 0..count {
+    tap = Tap { line: 0, chamber }
+    expect (system.pressure(tap) / jumped.pressure(tap)).is_near(1.0, 1e-7)
+  }
 }
