@@ -5,6 +5,8 @@ import random
 import /pitot { System }
 import /src/fault { Fault }
 import /src/flight { Flight }
+import /src/plumbing { LineLayout }
+import /src/refusal { Refusal }
 import ./helpers/extreme_draws {
   extreme_flight, extreme_layout, pick, possible_faults, quick_sensors_at, set_extreme_fault,
 }
@@ -26,58 +28,56 @@ test "a fault that's cleared isn't listed while its error dies away" {
   expect system.read(altimeter).faults == [] and system.read(climb).faults == []
 }
 
-// The proof of exact lists has its own idea of what a fault can reach. This asks the air.
-test "a fault that isn't listed makes no difference to the reading" (seed: u32) {
-  var rng = random.new(seed)
-  layout = extreme_layout(edit rng)
-  var spared =
-    System.new([layout], quick_sensors_at(0) + quick_sensors_at(2), extreme_flight(edit rng))
-  for at, passage in layout.passages {
-    if passage is :tube(_) and rng.below(3) > 0 {
-      spared.set_fault(Fault { kind: :blockage, line: 0, passage: at }, pick(edit rng, [
-        0.99, 1.0, 1.0,
-      ]))
-    }
-  }
+const sensors = quick_sensors_at(0) + quick_sensors_at(2)
 
-  flight = extreme_flight(edit rng)
+// Adds each fault that the line hasn't got, by itself, at one of these severities. After `fly`, a
+// sensor that didn't list it has to read just as it would without it.
+//
+// The proof of exact lists has its own idea of what a fault can reach. This asks the air.
+fn expect_no_unlisted_error(
+  edit rng: random.Rng,
+  spared: System,
+  layout: LineLayout,
+  severities: [F64],
+  fly: fn(edit System) fails Refusal,
+) {
   var expected = copy spared
-  expected.step(flight, 0.02)
+  fly(edit expected)
   for fault in possible_faults(layout.passages) {
     if spared.severity(fault) > 0.0 { continue }
     var faulty = copy spared
-    faulty.set_fault(fault, pick(edit rng, [0.5, 1.0]))
-    is_listed = List.filled_by(6, sensor => faulty.read(sensor).faults.has(fault))
-    faulty.step(flight, 0.02)
-    for sensor in 0..6 {
+    faulty.set_fault(fault, pick(edit rng, severities))
+    is_listed = List.filled_by(sensors.size, sensor => faulty.read(sensor).faults.has(fault))
+    fly(edit faulty)
+    for sensor in 0..sensors.size {
       expect is_listed[sensor] or faulty.read(sensor) == expected.read(sensor)
     }
   }
 }
 
-test "a fault that isn't listed makes no difference to a jump" (seed: u32) {
+test "a fault that isn't listed makes no difference to a step" (seed: u32) {
   var rng = random.new(seed)
   layout = extreme_layout(edit rng)
-  var spared =
-    System.new([layout], quick_sensors_at(0) + quick_sensors_at(2), extreme_flight(edit rng))
-  for _ in 0..12 { set_extreme_fault(edit rng, edit spared, layout.passages) }
+  var system = System.new([layout], sensors, extreme_flight(edit rng))
   for at, passage in layout.passages {
-    if passage is :tube(_) and rng.below(2) == 0 {
-      spared.set_fault(Fault { kind: :blockage, line: 0, passage: at }, 1.0)
-    }
+    if passage is not :tube(_) or rng.below(3) == 0 { continue }
+    system.set_fault(Fault { kind: :blockage, passage: at }, pick(edit rng, [0.99, 1.0, 1.0]))
   }
 
   flight = extreme_flight(edit rng)
-  var expected = copy spared
-  expected.jump(flight)
-  for fault in possible_faults(layout.passages) {
-    if spared.severity(fault) > 0.0 { continue }
-    var faulty = copy spared
-    faulty.set_fault(fault, pick(edit rng, [1e-300, 0.5, 1.0]))
-    faulty.jump(flight)
-    for sensor in 0..6 {
-      reading = faulty.read(sensor)
-      expect reading.faults.has(fault) or reading == expected.read(sensor)
-    }
+  expect_no_unlisted_error(edit rng, system, layout, [0.5, 1.0], it => it.step(flight, 0.02))
+}
+
+test "a fault that isn't listed makes no difference to a jump" (seed: u32) {
+  var rng = random.new(seed)
+  layout = extreme_layout(edit rng)
+  var system = System.new([layout], sensors, extreme_flight(edit rng))
+  for _ in 0..12 { set_extreme_fault(edit rng, edit system, layout.passages) }
+  for at, passage in layout.passages {
+    if passage is not :tube(_) or rng.below(2) > 0 { continue }
+    system.set_fault(Fault { kind: :blockage, passage: at }, 1.0)
   }
+
+  flight = extreme_flight(edit rng)
+  expect_no_unlisted_error(edit rng, system, layout, [1e-300, 0.5, 1.0], it => it.jump(flight))
 }
