@@ -60,7 +60,7 @@ test "a warm tube lags more than a cold one, since its air is more viscous" {
   expect lag_seconds.is_near(expected, 0.005)
 }
 
-test "a jump in pressure doesn't overshoot" {
+test "a sudden rise in airspeed makes no pressure overshoot" {
   layout = line_of(3, [pitot_mouth(0), tube(0, 1, 0.025, 0.0), tube(1, 2)])
   var line = Line.new(layout, cruise(0.0, 0.0))
   flight = cruise(0.0, 200.0)

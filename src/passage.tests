@@ -37,7 +37,7 @@ test "friction goes by the Reynolds number, in both directions" {
   )
 }
 
-// This was every passage's conductance before there was turbulent friction.
+// The conductance that a passage would have if its flow stayed laminar at any speed.
 fn always_laminar(bore: F64, length: F64, near: F64, far: F64, temperature: F64) -> F64 {
   density = (near + far) / (2.0 * gas_constant * temperature)
   friction = 32.0 * viscosity(temperature) * (length / bore + 3.0 * pi / 16.0) / bore

@@ -28,7 +28,7 @@ test "a thousand wide leaks can burst at once at Mach 4" {
   expect system.pressure(Tap { line: 0, chamber: 0 }).is_near(mach_4.cabin_pressure, 100.0)
 }
 
-// Rounding in the flows once left these with less than no air, and a reading that wasn't a number.
+// With no limit on conductances, rounding in the flows would leave these with less than no air.
 test "tiny chambers with hundreds of wide passages survive a sudden loss of pressure" {
   (count, passages) = each(
     (2, List.filled(300, tube(0, 1, 0.025, 0.0))),

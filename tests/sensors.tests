@@ -251,7 +251,7 @@ test "a drift grows from when it's set, and goes on through new settings" {
   expect_sample(system, climb, 1.5, 6.0)
 }
 
-// An older C caller leaves `sensor` as it happens to be.
+// A C caller may set just the fields that apply, and leave junk in the others.
 test "the fields of a fault that don't apply are ignored" {
   junk = each(-1, 1, 99)
   var system = aircraft()

@@ -78,7 +78,7 @@ test "a new line settles with turbulent friction" {
 
 // These altitudes are from a separate solver, with implicit ticks of 5 ms and laminar friction
 // alone. The larger leak is near Re 1,900.
-test "below Re 2,000, a leak reads as it did with laminar friction alone, from its first moments" {
+test "below Re 2,000, a leak meets laminar friction alone, from its first moments" {
   (severity, altitudes) = each(
     (0.2, [4959.0972487, 4805.4023896, 4781.2965017]),
     (0.28, [4920.0453773, 4616.4066121, 4562.8343091]),
