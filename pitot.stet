@@ -1,7 +1,9 @@
 // Simulates the air lines and pressure sensors behind airspeed, altitude and climb rate. Units are
 // SI, and parts are named by their positions in the caller's lists, from 0.
+//
+// This file has the calls that C can make, each with the claims that are proved of it.
 
-part isolation, terms
+part flying, isolation, terms
 
 import ./src/fault { Condition, Fault, FaultKind }
 import ./src/flight { Flight, Leg }
@@ -108,7 +110,7 @@ export fn System.step(edit self, flight: Flight, seconds: F64) fails Refusal {
   // It leaves the sensors, their settings and faults, blockages, leaks and heater switches as they
   // were.
   claim identical(@sensors, old @sensors)
-  claim every at, sampler in old @samplers { is_kept(sampler, @samplers[at]) }
+  claim every at, sampler in old @samplers { keeps_settings_and_faults(sampler, @samplers[at]) }
   claim every at, line in old @lines { @lines[at].has_conditions_except_ice_of(line) }
 
   // **Trapped air.** Any set of chambers whose ways out all stay shut keeps exactly the air it had.
@@ -133,61 +135,6 @@ export fn System.step(edit self, flight: Flight, seconds: F64) fails Refusal {
   @true_climb_rate = leg.climb_rate()
 }
 
-// Flies the lines through a leg that ends at this time, and has each sensor sample on the way. A
-// sample goes to the nearest tick, since cutting a tick short for it would change the air.
-fn System.fly(edit self, leg: Leg, end: F64) {
-  require leg.ticks > 0
-
-  claim @lines.size == old @lines.size
-  claim every at, line in old @lines { has_flown(line, @lines[at], leg, leg.ticks) }
-  claim every at, sampler in @samplers {
-    identical((old self).sampler_after(at, leg, end, leg.ticks), sampler)
-      and is_kept((old @samplers)[at], sampler)
-  }
-
-  dues = @samplers.map(sampler => sampler.last_due(end))
-  due_ticks = dues.map(due => due.map(it => leg.tick_nearest(end - it.time)))
-  stops = Set.of(due_ticks)
-  for tick in 0..leg.ticks {
-    invariant @lines.size == old @lines.size and @samplers.size == old @samplers.size
-    invariant every at, line in old @lines { has_flown(line, @lines[at], leg, tick) }
-    invariant every at, sampler in @samplers {
-      identical((old self).sampler_after(at, leg, end, tick), sampler)
-        and is_kept((old @samplers)[at], sampler)
-    }
-
-    fly_lines(edit @lines, leg, tick)
-    if not stops.has(tick) { continue }
-    for at in 0..@samplers.size {
-      invariant every done in 0..at {
-        identical((old self).sampler_after(done, leg, end, tick + 1), @samplers[done])
-      }
-
-      if dues[at] is some(due) and due_ticks[at] == tick {
-        measure = @sensors[at].measure(at, @lines)
-        @samplers[at].sample(at, due, measure)
-        prove identical((old @samplers)[at].sampled(at, due, measure), @samplers[at])
-      }
-    }
-  }
-}
-
-fn fly_lines(edit lines: [Line], leg: Leg, tick: Int) {
-  require 0 <= tick < leg.ticks
-
-  claim every at, line in old lines { identical(line.ticked(leg, tick), lines[at]) }
-  claim every at, line in old lines { lines[at].has_conditions_except_ice_of(line) }
-  claim every at, line in old lines {
-    every part: List<Int> {
-      if line.stays_sealed(part, leg) {
-        lines[at].stays_sealed(part, leg) and air_in(part, lines[at].air) == air_in(part, line.air)
-      }
-    }
-  }
-
-  for edit line in lines { line.fly_tick(leg, tick) }
-}
-
 // Puts the aircraft in level flight at this point, with its lines settled. It takes no time, and
 // leaves every fault and setting as it is.
 export fn System.jump(edit self, flight: Flight) fails Refusal {
@@ -203,7 +150,7 @@ export fn System.jump(edit self, flight: Flight) fails Refusal {
   // It leaves the sensors, their settings and faults, ice, blockages, leaks and heater switches as
   // they were.
   claim identical(@sensors, old @sensors)
-  claim every at, sampler in old @samplers { is_kept(sampler, @samplers[at]) }
+  claim every at, sampler in old @samplers { keeps_settings_and_faults(sampler, @samplers[at]) }
   claim @lines.size == old @lines.size
   claim every at, line in old @lines { @lines[at].has_conditions_of(line) }
 
@@ -396,23 +343,6 @@ fn System.true_value(self, sensor: Sensor) -> F64 {
     :altitude(_) => @flight.altitude
     :climb_rate(_) => @true_climb_rate
   }
-}
-
-spec fn System.reaches(self, fault: Fault, sensor: Int) -> Bool {
-  if fault.kind.is_of_sensor() {
-    return fault == Fault { kind: fault.kind, sensor }
-      and @samplers[sensor].severity(fault.kind) != 0.0
-  }
-
-  match @sensors[sensor] {
-    :airspeed(taps) => @reaches_tap(fault, taps.pitot_tap) or @reaches_tap(fault, taps.static_tap)
-    :altitude(tap) => @reaches_tap(fault, tap)
-    :climb_rate(climb) => @reaches_tap(fault, climb.tap)
-  }
-}
-
-spec fn System.reaches_tap(self, fault: Fault, tap: Tap) -> Bool {
-  fault.line == tap.line and @lines[tap.line].reaches(fault, tap.chamber)
 }
 
 fn System.faults_reaching(self, sensor: Int) -> Set<Fault> {

@@ -53,7 +53,7 @@ spec fn is_perfect(sampler: Sampler) -> Bool {
 }
 
 // Says whether a sampler has kept its settings and faults, and its value too if it's stuck.
-spec fn is_kept(before: Sampler, after: Sampler) -> Bool {
+spec fn keeps_settings_and_faults(before: Sampler, after: Sampler) -> Bool {
   identical(after.settings, before.settings)
     and after.has_faults_of(before)
     and (before.stuck == 0.0 or identical(after.value, before.value))
@@ -79,6 +79,24 @@ spec fn System.can_have(self, fault: Fault) -> Bool {
 
 spec fn System.has_heater(self, line: Int, passage: Int) -> Bool {
   @passage(line, passage) is some(:opening(opening)) and opening.heating > 0.0
+}
+
+// Says whether a fault is active and can reach a sensor.
+spec fn System.reaches(self, fault: Fault, sensor: Int) -> Bool {
+  if fault.kind.is_of_sensor() {
+    return fault == Fault { kind: fault.kind, sensor }
+      and @samplers[sensor].severity(fault.kind) != 0.0
+  }
+
+  match @sensors[sensor] {
+    :airspeed(taps) => @reaches_tap(fault, taps.pitot_tap) or @reaches_tap(fault, taps.static_tap)
+    :altitude(tap) => @reaches_tap(fault, tap)
+    :climb_rate(climb) => @reaches_tap(fault, climb.tap)
+  }
+}
+
+spec fn System.reaches_tap(self, fault: Fault, tap: Tap) -> Bool {
+  fault.line == tap.line and @lines[tap.line].reaches(fault, tap.chamber)
 }
 
 // Says whether two systems are the same in everything but one passage's condition.
