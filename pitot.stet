@@ -10,7 +10,7 @@ import ./src/flight { Flight, Leg }
 import ./src/line { Line }
 import ./src/passage { Passage }
 import ./src/plumbing { LineLayout, has_no_tiny_chamber, is_valid_layout }
-import ./src/refusal { Refusal, check_index, check_range }
+import ./src/refusal { Refusal, check_index }
 import ./src/sampler { Due, Sampler, SensorSettings }
 import ./src/sealing { air_in }
 import ./src/sensor { Sensor, Tap }
@@ -217,7 +217,6 @@ export fn System.set_fault(edit self, fault: Fault, severity: F64) fails Refusal
   if fault.kind.is_of_sensor() {
     @samplers[fault.sensor].set_severity(fault.kind, severity, @stopwatch.seconds())
   } else {
-    check_range("severity", severity, 0.0, 1.0)
     @lines[fault.line].set_severity(fault.passage, fault.kind, severity)
   }
 }

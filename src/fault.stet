@@ -1,6 +1,7 @@
 // What can go wrong with a passage or a sensor.
 
 import ./passage { Passage }
+import ./refusal { check_range }
 
 // A fault is active when its severity isn't 0. For the first three, which are a passage's, that's
 // from 0 to 1. The rest are a sensor's own, and are in Pa, or in m/s for a climb sensor.
@@ -54,6 +55,7 @@ pub fn Condition.severity(self, kind: FaultKind) -> F64 {
 }
 
 pub fn Condition.set_severity(edit self, kind: FaultKind, severity: F64) {
+  check_range("severity", severity, 0.0, 1.0)
   match kind {
     :ice => @ice = severity
     :blockage => @blockage = severity
