@@ -10,14 +10,15 @@
 typedef struct {
   double tolerance;
   double seconds_apart;
-} Monitor;
+} VotingMonitor;
 
-static inline double monitor_vote(const double shown[3]) {
+static inline double middle_of(const double shown[3]) {
   return fmax(fmin(shown[0], shown[1]), fmin(fmax(shown[0], shown[1]), shown[2]));
 }
 
 // Takes the readings after a step, and returns whether the alarm is on.
-static inline bool monitor_update(Monitor *monitor, const double shown[3], double seconds) {
+static inline bool voting_monitor_update(VotingMonitor *monitor, const double shown[3],
+                                         double seconds) {
   double highest = fmax(shown[0], fmax(shown[1], shown[2]));
   double lowest = fmin(shown[0], fmin(shown[1], shown[2]));
   bool is_apart = highest - lowest > monitor->tolerance;

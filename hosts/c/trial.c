@@ -9,8 +9,14 @@
 enum { STEPS_PER_SECOND = 50 };
 
 // The flight's timetable, in seconds.
-enum { CLIMB_START = 20, TROUBLE_START = 30, CLIMB_END = 200, TROUBLE_END = 220, FLIGHT_END = 300 };
-enum { BEFORE_THE_CLIMB = 10 };
+enum {
+  EARLY_TROUBLE_START = 10,
+  CLIMB_START = 20,
+  TROUBLE_START = 30,
+  CLIMB_END = 200,
+  TROUBLE_END = 220,
+  FLIGHT_END = 300,
+};
 
 static pitot_Flight flight_at(double time) {
   double progress = fmin(fmax((time - CLIMB_START) / (CLIMB_END - CLIMB_START), 0), 1);
@@ -70,22 +76,37 @@ typedef struct {
   bool is_noisy;
 } Scenario;
 
-static const Scenario scenarios[] = {
+static const Scenario line_scenarios[] = {
     {"healthy", no_trouble, TROUBLE_START, .is_noisy = false},
     {"one-probe-iced", one_probe_unheated, TROUBLE_START, .is_noisy = false},
     {"all-probes-iced", all_probes_frozen, TROUBLE_START, .is_noisy = false},
     {"shared-leak", shared_line_leaking, TROUBLE_START, .is_noisy = false},
     {"kinked-tube", one_tube_kinked, TROUBLE_START, .is_noisy = false},
+};
+
+static const Scenario sensor_scenarios[] = {
     {"noisy-healthy", no_trouble, TROUBLE_START, .is_noisy = true},
     {"altimeter-drifts", one_altimeter_drifting, TROUBLE_START, .is_noisy = true},
-    {"altimeter-sticks", one_altimeter_stuck, BEFORE_THE_CLIMB, .is_noisy = true},
+    {"altimeter-sticks", one_altimeter_stuck, EARLY_TROUBLE_START, .is_noisy = true},
+};
+
+// One table of the report.
+typedef struct {
+  const Scenario *scenarios;
+  size_t count;
+  bool shows_first_alarms;  // Adds columns for when each monitor first raised its alarm.
+} Table;
+
+static const Table tables[] = {
+    {line_scenarios, COUNT(line_scenarios), .shows_first_alarms = false},
+    {sensor_scenarios, COUNT(sensor_scenarios), .shows_first_alarms = true},
 };
 
 static const char *const quantity_names[] = {"airspeed", "altitude", "climb"};
 static const double tolerances[] = {[AIRSPEED] = 5, [ALTITUDE] = 60, [CLIMB_RATE] = 3};
 
 typedef struct {
-  Monitor voting;
+  VotingMonitor voting;
   FrozenMonitor frozen;
 } Monitors;
 
@@ -132,8 +153,8 @@ static void judge(Monitors *monitors, int step, const pitot_Reading readings[CHA
     score->worst_error = fmax(score->worst_error, fabs(shown[channel] - truth));
   }
 
-  bool is_alarm_on = monitor_update(&monitors->voting, shown, 1.0 / STEPS_PER_SECOND);
-  bool is_vote_wrong = fabs(monitor_vote(shown) - truth) > monitors->voting.tolerance;
+  bool is_alarm_on = voting_monitor_update(&monitors->voting, shown, 1.0 / STEPS_PER_SECOND);
+  bool is_vote_wrong = fabs(middle_of(shown) - truth) > monitors->voting.tolerance;
   score->alarm += is_alarm_on;
   score->wrong_vote += is_vote_wrong;
   score->missed += is_vote_wrong && !is_alarm_on;
@@ -184,20 +205,19 @@ static void print_first_alarm(int step) {
   }
 }
 
-// Only the noisy flights' table says when each monitor first raised its alarm.
-static void print_table(bool is_noisy) {
+static void print_table(const Table *table) {
   printf("scenario         quantity  worst error  alarm (s)  wrong vote (s)  missed (s)%s\n",
-         is_noisy ? "  voting at (s)  frozen at (s)" : "");
-  for (size_t at = 0; at < COUNT(scenarios); at++) {
-    if (scenarios[at].is_noisy != is_noisy) continue;
+         table->shows_first_alarms ? "  voting at (s)  frozen at (s)" : "");
+  for (size_t at = 0; at < table->count; at++) {
+    const Scenario *scenario = &table->scenarios[at];
     Score scores[QUANTITY_COUNT];
-    fly(&scenarios[at], false, scores);
+    fly(scenario, false, scores);
     for (int quantity = 0; quantity < QUANTITY_COUNT; quantity++) {
       Score score = scores[quantity];
-      printf("%-16s %-8s %12.1f %10.0f %15.0f %11.0f", scenarios[at].name,
+      printf("%-16s %-8s %12.1f %10.0f %15.0f %11.0f", scenario->name,
              quantity_names[quantity], score.worst_error, seconds(score.alarm),
              seconds(score.wrong_vote), seconds(score.missed));
-      if (is_noisy) {
+      if (table->shows_first_alarms) {
         print_first_alarm(score.first_voting_alarm);
         print_first_alarm(score.first_frozen_alarm);
       }
@@ -207,9 +227,34 @@ static void print_table(bool is_noisy) {
 }
 
 static void print_report(void) {
-  print_table(false);
-  putchar('\n');
-  print_table(true);
+  for (const Table *table = tables; table < tables + COUNT(tables); table++) {
+    if (table > tables) putchar('\n');
+    print_table(table);
+  }
+}
+
+static void print_readings(const Scenario *scenario) {
+  Score scores[QUANTITY_COUNT];
+  puts("time,quantity,channel,indicated,true,faults");
+  fly(scenario, true, scores);
+}
+
+// Returns NULL if no scenario has this name.
+static const Scenario *find_scenario(const char *name) {
+  for (const Table *table = tables; table < tables + COUNT(tables); table++) {
+    for (size_t at = 0; at < table->count; at++) {
+      if (strcmp(name, table->scenarios[at].name) == 0) return &table->scenarios[at];
+    }
+  }
+  return NULL;
+}
+
+static void print_usage(void) {
+  fputs("usage: trial [SCENARIO]\nscenarios:", stderr);
+  for (const Table *table = tables; table < tables + COUNT(tables); table++) {
+    for (size_t at = 0; at < table->count; at++) fprintf(stderr, " %s", table->scenarios[at].name);
+  }
+  fputc('\n', stderr);
 }
 
 // Returns the exit code.
@@ -225,17 +270,12 @@ int main(int argc, char **argv) {
     return finish_output();
   }
 
-  for (size_t at = 0; at < COUNT(scenarios); at++) {
-    if (argc == 2 && strcmp(argv[1], scenarios[at].name) == 0) {
-      Score scores[QUANTITY_COUNT];
-      puts("time,quantity,channel,indicated,true,faults");
-      fly(&scenarios[at], true, scores);
-      return finish_output();
-    }
+  const Scenario *scenario = argc == 2 ? find_scenario(argv[1]) : NULL;
+  if (scenario == NULL) {
+    print_usage();
+    return 2;
   }
 
-  fputs("usage: trial [SCENARIO]\nscenarios:", stderr);
-  for (size_t at = 0; at < COUNT(scenarios); at++) fprintf(stderr, " %s", scenarios[at].name);
-  fputc('\n', stderr);
-  return 2;
+  print_readings(scenario);
+  return finish_output();
 }
