@@ -55,6 +55,12 @@ void or_exit(pitot_NothingOrRefusal result) {
   if (result.kind == pitot_NothingOrRefusal_failed) exit_with(result.failed);
 }
 
+pitot_Reading read_or_exit(const pitot_System *system, int sensor) {
+  pitot_ReadingOrRefusal read = pitot_System_read(system, sensor);
+  if (read.kind == pitot_ReadingOrRefusal_failed) exit_with(read.failed);
+  return read.ok;
+}
+
 pitot_System aircraft_new(pitot_Flight flight) {
   pitot_Sensor sensors[CHANNEL_COUNT * QUANTITY_COUNT];
   for (int channel = 0; channel < CHANNEL_COUNT; channel++) {
@@ -88,7 +94,5 @@ void aircraft_add_noise(pitot_System *system) {
 }
 
 pitot_Reading aircraft_read(const pitot_System *system, int channel, int quantity) {
-  pitot_ReadingOrRefusal read = pitot_System_read(system, aircraft_sensor(channel, quantity));
-  if (read.kind == pitot_ReadingOrRefusal_failed) exit_with(read.failed);
-  return read.ok;
+  return read_or_exit(system, aircraft_sensor(channel, quantity));
 }

@@ -24,6 +24,7 @@ static inline int aircraft_sensor(int channel, int quantity) {
 pitot_System aircraft_new(pitot_Flight flight);
 void aircraft_add_noise(pitot_System *system);
 pitot_Reading aircraft_read(const pitot_System *system, int channel, int quantity);
+pitot_Reading read_or_exit(const pitot_System *system, int sensor);
 void or_exit(pitot_NothingOrRefusal result);
 
 #endif

@@ -63,17 +63,19 @@ static void test_a_frozen_probe_holds_its_pressure_until_it_is_heated(void) {
   pitot_drop_System(&system);
 }
 
-static void test_a_bad_number_is_refused_with_a_message(void) {
-  pitot_System system = aircraft_new(cruise(0));
-  pitot_Flight in_feet = cruise(35000);
-  pitot_NothingOrRefusal result = pitot_System_step(&system, &in_feet, 1);
-  assert(result.kind == pitot_NothingOrRefusal_failed);
-  assert(result.failed.reason == pitot_Reason_out_of_range);
-
-  const char *expected = "altitude is 35000, but must be from -2000 to 32000";
+static void expect_refusal(pitot_NothingOrRefusal result, pitot_Reason reason,
+                           const char *expected) {
+  assert(result.kind == pitot_NothingOrRefusal_failed && result.failed.reason == reason);
   pitot_Text message = result.failed.message;
   assert(message.size == strlen(expected) && memcmp(message.data, expected, message.size) == 0);
   pitot_drop_Refusal(&result.failed);
+}
+
+static void test_a_bad_number_is_refused_with_a_message(void) {
+  pitot_System system = aircraft_new(cruise(0));
+  pitot_Flight in_feet = cruise(35000);
+  expect_refusal(pitot_System_step(&system, &in_feet, 1), pitot_Reason_out_of_range,
+                 "altitude is 35000, but must be from -2000 to 32000");
   pitot_drop_System(&system);
 }
 
@@ -100,8 +102,9 @@ static pitot_System noisy_system(void) {
   };
 
   pitot_Flight flight = cruise(5000);
-  pitot_SystemOrRefusal made = pitot_System_new(
-      (pitot_LineLayoutSlice){lines, COUNT(lines)}, (pitot_SensorSlice){sensors, COUNT(sensors)}, &flight);
+  pitot_SystemOrRefusal made = pitot_System_new((pitot_LineLayoutSlice){lines, COUNT(lines)},
+                                                (pitot_SensorSlice){sensors, COUNT(sensors)},
+                                                &flight);
   assert(made.kind == pitot_SystemOrRefusal_ok);
   for (int sensor = 0; sensor < NOISY_SENSORS; sensor++) {
     or_exit(pitot_System_configure_sensor(&made.ok, sensor, &noisy));
@@ -109,15 +112,9 @@ static pitot_System noisy_system(void) {
   return made.ok;
 }
 
-static pitot_Reading reading_of(const pitot_System *system, int sensor) {
-  pitot_ReadingOrRefusal read = pitot_System_read(system, sensor);
-  assert(read.kind == pitot_ReadingOrRefusal_ok);
-  return read.ok;
-}
-
 static void test_a_stuck_sensor_holds_its_value_and_lists_its_faults(void) {
   pitot_System system = noisy_system();
-  pitot_Reading first = reading_of(&system, 1);
+  pitot_Reading first = read_or_exit(&system, 1);
   pitot_Fault faults[] = {{.kind = pitot_FaultKind_leak, .line = 0, .passage = 1},
                           {.kind = pitot_FaultKind_bias, .sensor = 1},
                           {.kind = pitot_FaultKind_drift, .sensor = 1},
@@ -129,7 +126,7 @@ static void test_a_stuck_sensor_holds_its_value_and_lists_its_faults(void) {
   pitot_Flight flight = cruise(5000);
   or_exit(pitot_System_step(&system, &flight, 5.01));
 
-  pitot_Reading later = reading_of(&system, 1);
+  pitot_Reading later = read_or_exit(&system, 1);
   assert(later.indicated == first.indicated && fabs(later.sample_time - 5) < 1e-6);
   assert(later.faults.size == COUNT(faults));
   for (size_t at = 0; at < COUNT(faults); at++) {
@@ -143,38 +140,31 @@ static void test_a_stuck_sensor_holds_its_value_and_lists_its_faults(void) {
   pitot_drop_System(&system);
 }
 
-static void expect_refusal(pitot_NothingOrRefusal result, const char *expected) {
-  assert(result.kind == pitot_NothingOrRefusal_failed);
-  pitot_Text message = result.failed.message;
-  assert(message.size == strlen(expected) && memcmp(message.data, expected, message.size) == 0);
-  pitot_drop_Refusal(&result.failed);
-}
-
 static void make_bad_calls(pitot_System *system) {
   static const struct {
-    int sensor;
     pitot_SensorSettings settings;
     const char *message;
   } bad_settings[] = {
-      {0, {.noise = 10}, "noise is 10, but must be 0 if period is 0"},
-      {0, {.period = 0.0005}, "period is 0.0005, but must be 0, or from 0.001 to 3600"},
-      {0, {.resolution = -1}, "resolution is -1, but must be 0, or from 0.000001 to 10000"},
-      {0, {.period = 1, .noise = NAN}, "noise is NaN, but must be from 0 to 10000"},
-      {4, {.period = 1}, "there is no sensor 4"},
+      {{.noise = 10}, "noise is 10, but must be 0 if period is 0"},
+      {{.period = 0.0005}, "period is 0.0005, but must be 0, or from 0.001 to 3600"},
+      {{.resolution = -1}, "resolution is -1, but must be 0, or from 0.000001 to 10000"},
+      {{.period = 1, .noise = NAN}, "noise is NaN, but must be from 0 to 10000"},
   };
   for (size_t at = 0; at < COUNT(bad_settings); at++) {
-    expect_refusal(
-        pitot_System_configure_sensor(system, bad_settings[at].sensor, &bad_settings[at].settings),
-        bad_settings[at].message);
+    expect_refusal(pitot_System_configure_sensor(system, 0, &bad_settings[at].settings),
+                   pitot_Reason_out_of_range, bad_settings[at].message);
   }
+  expect_refusal(pitot_System_configure_sensor(system, 4, &(pitot_SensorSettings){.period = 1}),
+                 pitot_Reason_no_such_part, "there is no sensor 4");
 
   pitot_Fault bias = {.kind = pitot_FaultKind_bias}, drift = {.kind = pitot_FaultKind_drift};
   pitot_Fault stuck = {.kind = pitot_FaultKind_stuck, .sensor = -1};
-  expect_refusal(pitot_System_set_fault(system, &bias, 100001),
+  expect_refusal(pitot_System_set_fault(system, &bias, 100001), pitot_Reason_out_of_range,
                  "bias is 100001, but must be from -100000 to 100000");
-  expect_refusal(pitot_System_set_fault(system, &drift, -1001),
+  expect_refusal(pitot_System_set_fault(system, &drift, -1001), pitot_Reason_out_of_range,
                  "drift is -1001, but must be from -1000 to 1000");
-  expect_refusal(pitot_System_set_fault(system, &stuck, 1), "there is no sensor -1");
+  expect_refusal(pitot_System_set_fault(system, &stuck, 1), pitot_Reason_no_such_part,
+                 "there is no sensor -1");
 }
 
 static void test_a_refusal_leaves_every_reading_and_later_sample(void) {
@@ -183,7 +173,7 @@ static void test_a_refusal_leaves_every_reading_and_later_sample(void) {
   for (int step = 0; step < 10; step++) {
     make_bad_calls(&refused);
     for (int sensor = 0; sensor < NOISY_SENSORS; sensor++) {
-      pitot_Reading a = reading_of(&spared, sensor), b = reading_of(&refused, sensor);
+      pitot_Reading a = read_or_exit(&spared, sensor), b = read_or_exit(&refused, sensor);
       assert(a.indicated == b.indicated && a.sample_time == b.sample_time && b.faults.size == 0);
       pitot_drop_Reading(&a);
       pitot_drop_Reading(&b);
@@ -197,15 +187,16 @@ static void test_a_refusal_leaves_every_reading_and_later_sample(void) {
 
 static void test_a_jump_settles_a_slow_line_unless_it_is_refused(void) {
   pitot_System system = aircraft_new(cruise(5000));
-  pitot_Fault kink = {.kind = pitot_FaultKind_blockage, .line = MAIN_STATIC, .passage = STATIC_TUBE};
+  pitot_Fault kink = {.kind = pitot_FaultKind_blockage, .line = MAIN_STATIC,
+                      .passage = STATIC_TUBE};
   or_exit(pitot_System_set_fault(&system, &kink, 0.98));
 
   pitot_Flight higher = cruise(10000), too_high = cruise(32001), no_speed = cruise(0);
   no_speed.true_airspeed = NAN;
   or_exit(pitot_System_jump(&system, &higher));
-  expect_refusal(pitot_System_jump(&system, &too_high),
+  expect_refusal(pitot_System_jump(&system, &too_high), pitot_Reason_out_of_range,
                  "altitude is 32001, but must be from -2000 to 32000");
-  expect_refusal(pitot_System_jump(&system, &no_speed),
+  expect_refusal(pitot_System_jump(&system, &no_speed), pitot_Reason_out_of_range,
                  "true_airspeed is NaN, but must be from 0 to 1000");
 
   for (int channel = 0; channel < CHANNEL_COUNT; channel++) {
