@@ -33,9 +33,10 @@ altimeter-sticks altitude       1999.5        178               0           0   
 
 ## Call it
 
-This program takes off with tape on its static port. Compile it like the trial.
+This is hosts/c/taped_port.c. It makes one line with an altimeter, tapes over its static port, and climbs.
 
 ```c
+// Climbs from 100 m to 700 m with tape on the static port.
 #include <stdio.h>
 #include "pitot.h"
 
@@ -60,12 +61,25 @@ int main(void) {
 
   pitot_ReadingOrRefusal read = pitot_System_read(system, 0);
   if (read.kind != pitot_ReadingOrRefusal_ok) return 1;
-  printf("shows %.0f m at %.0f m, with %zu fault\n",  // shows 100 m at 700 m, with 1 fault
+  printf("shows %.0f m at %.0f m, with %zu fault\n",
          read.ok.indicated, read.ok.true_value, read.ok.faults.size);
 
   pitot_drop_Reading(&read.ok);
   pitot_drop_System(system);
 }
+```
+
+Once you've built the library, compile the program and run it:
+
+```sh
+cc -O2 -iquote out hosts/c/taped_port.c out/libpitot.a -pthread -lm -o out/taped_port
+out/taped_port
+```
+
+The tape has trapped the air from 100 m, so it prints:
+
+```
+shows 100 m at 700 m, with 1 fault
 ```
 
 A **line** is some **chambers**, which hold air, and some **passages**. Any number of sensors can tap its chambers. Units are SI, and parts are named by their positions in your arrays. out/pitot.h gives each number's range, and hosts/c/aircraft.c is a whole aircraft to start from.

@@ -13,3 +13,11 @@ dist/library_tests
 
 compile hosts/c/trial.c hosts/c/aircraft.c -o dist/trial
 hosts/c/trial_tests.sh dist/trial
+
+# README.md's first C program is this file, and prints what README.md says.
+awk '/^```/ && is_inside { exit } is_inside; /^```c$/ { is_inside = 1 }' README.md |
+  diff - hosts/c/taped_port.c
+compile hosts/c/taped_port.c -o dist/taped_port
+printed=$(dist/taped_port)
+[ "$printed" = 'shows 100 m at 700 m, with 1 fault' ]
+grep -qxF "$printed" README.md
