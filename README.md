@@ -1,39 +1,22 @@
 # pitot: flight instruments that lie
 
-A library for C programs that simulates the air lines and pressure sensors behind airspeed, altitude and climb rate. You keep the flight path and the monitors, and describe the tubes. It steps air through them as ice grows, heaters melt it, tubes kink and fittings leak. Sensors can have noise, and can be biased, drift or stick. Each reading has the indicated value and its sample's time, the true value, and the active faults that can reach that sensor.
+This library makes believable bad readings of airspeed, altitude and climb rate, so that you can try out your fault monitors on a desktop. It's written in Stet, and you call it from C.
 
-## Build it and try it
+Your program keeps the flight path and the monitors, and describes the tubes that bring outside air to the sensors. The library steps air through those tubes as ice grows, heaters melt it, tubes kink and fittings leak. Sensors can also have noise, and can be biased, drift or stick. Each reading gives you what the instrument shows, the true value, and the active faults that can reach that sensor.
+
+## Build it
+
+You need `stet` and a C compiler. Run this, and the other commands below, in the project's top folder. It runs the proofs and the tests, and then writes out/pitot.h and out/libpitot.a.
 
 ```sh
 stet release pitot.stet --lib c -o out
-cc -O2 -iquote out hosts/c/trial.c hosts/c/aircraft.c out/libpitot.a -pthread -lm -o out/trial
-out/trial                   # how the monitors do on eight flights
-out/trial all-probes-iced   # one flight's readings, as CSV, with faults as kind:line:passage or kind:sensor
 ```
 
-These are some of the report's rows. The voting monitor catches one iced probe, misses three that freeze together, and outvotes the only good altimeter when the other two share a leak.
+## A first program
 
-```
-scenario         quantity  worst error  alarm (s)  wrong vote (s)  missed (s)
-healthy          altitude          0.7          0               0           0
-one-probe-iced   airspeed        113.2        164               0           0
-all-probes-iced  airspeed         78.6          0             153         153
-shared-leak      altitude        475.9        188             190           2
-kinked-tube      altitude        170.1        138               0           0
-```
+A **system** is an aircraft's lines and sensors. A **line** is some **chambers**, which hold air, and some **passages**, which air flows through. Any number of sensors can tap its chambers.
 
-A second table has three flights with noisy sensors, and says when the voting monitor and one for frozen values first raise their alarms. An altimeter that sticks in level flight, at 10 s, agrees with the others until the climb. One that drifts, from 30 s, never looks frozen.
-
-```
-scenario         quantity  worst error  alarm (s)  wrong vote (s)  missed (s)  voting at (s)  frozen at (s)
-noisy-healthy    altitude          2.6          0               0           0          never          never
-altimeter-drifts altitude        131.0         94               0           0          126.4          never
-altimeter-sticks altitude       1999.5        178               0           0           42.0           12.0
-```
-
-## Call it
-
-This is hosts/c/taped_port.c. It makes one line with an altimeter, tapes over its static port, and climbs.
+This program is hosts/c/taped_port.c. Its one line is a chamber with an altimeter and a static port, which is a hole to the air outside. It tapes over the port, and climbs for a minute.
 
 ```c
 // Climbs from 100 m to 700 m with tape on the static port.
@@ -82,7 +65,9 @@ The tape has trapped the air from 100 m, so it prints:
 shows 100 m at 700 m, with 1 fault
 ```
 
-A **line** is some **chambers**, which hold air, and some **passages**. Any number of sensors can tap its chambers. Units are SI, and parts are named by their positions in your arrays. out/pitot.h gives each number's range, and hosts/c/aircraft.c is a whole aircraft to start from.
+## Lines and their faults
+
+Units are SI, and parts are named by their positions in your arrays. out/pitot.h gives each number's range, and hosts/c/aircraft.c is a whole aircraft to start from.
 
 | Passage | It joins a chamber to | Its faults |
 |-|-|-|
@@ -90,25 +75,56 @@ A **line** is some **chambers**, which hold air, and some **passages**. Any numb
 | `opening` | oncoming air (a pitot mouth), outside air (a static port or a drain), or the cabin | `ice`, `blockage` |
 | `leak_site` | any of those three, but only while it leaks | `leak` |
 
+The severity of a passage's fault is from 0, which is healthy, to 1. It's the share of the bore that ice or a blockage closes, or that a leak opens. Ice also grows and melts by itself, and an opening can have a heater to melt it.
+
+## Sensors
+
+An altimeter measures its chamber's pressure, in Pa. An airspeed sensor taps two chambers, and measures the pitot pressure minus the static pressure, also in Pa. A climb sensor measures its chamber's rate of climb, in m/s, after a lag that you give it. The sizes below are in those units.
+
+A sensor takes **samples**. A sample is the measure plus bias, drift and noise, rounded to the nearest multiple of the resolution, with halves away from zero. A value that's short of a half by less than 0.00000002 is too near to tell, and counts as the half. The sample is then converted to what the instrument shows, and an altimeter takes anything under 1 Pa as 1 Pa. A reading shows the latest sample, with its `sample_time` in seconds since the system was made, beside the present true value.
+
+A new sensor is perfect, and samples at the end of each step. This gives sensor 0 a period, a resolution and noise, and then starts it drifting:
+
+```c
+pitot_SensorSettings settings = {.period = 0.05, .resolution = 1, .noise = 3, .seed = 7};
+if (pitot_System_configure_sensor(system, 0, &settings).kind != pitot_NothingOrRefusal_ok) return 1;
+
+pitot_Fault drift = {.kind = pitot_FaultKind_drift, .sensor = 0};
+if (pitot_System_set_fault(system, &drift, 5).kind != pitot_NothingOrRefusal_ok) return 1;
+```
+
+| Setting, 0 at first | Range | What it does |
+|-|-|-|
+| `period` | 0, or 0.001 to 3,600 s | The sensor samples as it's given settings and each period after, measuring within 5 ms of that moment. With 0, it samples then and at the end of each step |
+| `resolution` | 0, or 0.000001 to 10,000 | With 0, there's no rounding |
+| `noise` | 0 to 10,000 | The standard deviation of normal noise, independent between samples and between sensors. It needs a period |
+| `seed` | Any 64 bits | A draw depends only on this, the sensor's number, and how many samples have fallen due since the settings were given |
+
+| A sensor's own fault | Its severity, where 0 clears it |
+|-|-|
+| `bias` | A fixed error, from -100,000 to 100,000 |
+| `drift` | How fast an error grows, from -1,000 to 1,000 a second |
+| `stuck` | 1 to keep showing what it shows now |
+
+A `pitot_Fault` names these by `sensor`, and a passage's faults by `line` and `passage`. The fields that don't apply are ignored in a call, and are 0 in a reading. Name the fields in your initializers, since `-Wextra` warns of a list that stops before `sensor`.
+
+## The calls
+
 | `pitot_System_…` | What it does |
 |-|-|
 | `new` | Makes a healthy, settled system, with its heaters on |
 | `step` | Flies steadily to the next point of your path |
-| `jump` | Goes at once to level flight at another point, with the lines settled |
-| `set_fault`, `severity` | Set or get a fault's severity, which for a passage is from 0 to 1. Ice also grows and melts by itself |
+| `jump` | Goes at once to level flight at another point, with the lines settled, as "Jumping" below describes |
+| `set_fault`, `severity` | Set or get a fault's severity |
 | `set_heater` | Switches an opening's heater |
 | `configure_sensor` | Gives a sensor its period, resolution, noise and seed |
 | `read`, `pressure` | Read a sensor, or a chamber's pressure |
 
-Free each system, reading and refusal with its `pitot_drop_…` function. A bad number or index is refused with a message, but a `kind` or a `faces` that isn't one of the header's constants aborts the program, unless the call is inside `pitot_TRY`.
+Free each system, reading and refusal with its `pitot_drop_…` function. A call with a bad number or index is refused with a message, and changes nothing.
 
-## Scoring monitors by the fault list
+A `kind` or a `faces` that isn't one of the header's constants is a mistake in your program. It stops the call, which aborts the program unless the call is inside `pitot_TRY`.
 
-A reading lists the faults that are active now. If you score your monitors by that list, allow for these:
-
-- A stuck sensor that you free shows its old value, with no fault listed, until its next sample.
-- A fault that you clear isn't listed while its error dies away.
-- Only a blockage or ice of exactly 1 seals a passage. A jump settles through a blockage of 0.9999999999999999, though steps show no flow.
+**A call that's stopped inside `pitot_TRY` loses any system that it edits,** as `set_fault` does with an unknown `kind`. You mustn't use that system again, even to free it. The calls that edit one are `step`, `jump`, `set_fault`, `set_heater` and `configure_sensor`. If you gave `pitot_TRY` a heap, any stopped call also loses everything that was made with that heap.
 
 ## Jumping
 
@@ -123,37 +139,46 @@ if (pitot_System_jump(system, &flight).kind != pitot_NothingOrRefusal_ok) return
 - The aircraft is at once in level flight there, and the next step starts from that point. The true climb rate is 0, and so is every climb sensor's lagged rate.
 - Each chamber has the pressure that holding that point would bring it to in the end, however long that would take, with the ice and the other faults as they are now. A sealed part keeps its air, evened out among its chambers at the new line temperature.
 - It takes no time, so no drift builds up, and no ice grows or melts. Faults, heater switches and settings stay as they are.
-- A sensor with period 0 samples as the jump ends. One with a period shows its latest sample until the next falls due, when it would have anyway.
+- A sensor with period 0 samples as the jump ends, as it does after a step. One with a period shows its latest sample until the next falls due, when it would have anyway.
 - A point that a step would refuse is refused, and changes nothing.
 
-## Sensors
+## The trial
 
-An altimeter measures its chamber's pressure, and an airspeed sensor pitot minus static pressure, in Pa. A climb sensor measures its lagged rate, in m/s. The sizes below are in those units.
+hosts/c/trial.c is a larger program to copy. It flies an aircraft that has three of each instrument through a climb in a freezing cloud, once for each of eight scenarios, and scores the two monitors in hosts/c/monitor.h. The voting monitor takes the middle one of three readings, and raises an alarm when they disagree. The other raises one when a reading is frozen.
 
-A sample is the measure plus bias, drift and noise, rounded to the nearest multiple of the resolution, with halves away from zero. A value that's short of a half by less than 0.00000002 is too near to tell, and counts as the half. The sample is then converted to what the instrument shows, and an altimeter takes anything under 1 Pa as 1 Pa. A reading shows the latest sample, with its `sample_time` in seconds since the system was made, beside the present true value.
-
-```c
-pitot_SensorSettings settings = {.period = 0.05, .resolution = 1, .noise = 3, .seed = 7};
-if (pitot_System_configure_sensor(system, 0, &settings).kind != pitot_NothingOrRefusal_ok) return 1;
-
-pitot_Fault drift = {.kind = pitot_FaultKind_drift, .sensor = 0};
-if (pitot_System_set_fault(system, &drift, 5).kind != pitot_NothingOrRefusal_ok) return 1;
+```sh
+cc -O2 -iquote out hosts/c/trial.c hosts/c/aircraft.c out/libpitot.a -pthread -lm -o out/trial
+out/trial                   # how the monitors do on eight flights
+out/trial all-probes-iced   # one flight's readings, as CSV, with faults as kind:line:passage or kind:sensor
 ```
 
-| Setting, 0 at first | Range | What it does |
-|-|-|-|
-| `period` | 0, or 0.001 to 3,600 s | The sensor samples as it's given settings and each period after, measuring within 5 ms of that moment. With 0, it samples then and at the end of each step or jump |
-| `resolution` | 0, or 0.000001 to 10,000 | With 0, there's no rounding |
-| `noise` | 0 to 10,000 | The standard deviation of normal noise, independent between samples and between sensors. It needs a period |
-| `seed` | Any 64 bits | A draw depends only on this, the sensor's number, and how many samples have fallen due since the settings were given |
+These are some of the report's rows. The worst error is that of any one instrument, in m or m/s. The times are how long the voting monitor's alarm was on, how long its vote was wrong, and how long the vote was wrong with no alarm. That monitor catches one iced probe, misses three that freeze together, and outvotes the only good altimeter when the other two share a leak.
 
-| A sensor's own fault | Its severity, where 0 clears it |
-|-|-|
-| `bias` | A fixed error, from -100,000 to 100,000 |
-| `drift` | How fast an error grows, from -1,000 to 1,000 a second |
-| `stuck` | 1 to keep showing what it shows now |
+```
+scenario         quantity  worst error  alarm (s)  wrong vote (s)  missed (s)
+healthy          altitude          0.7          0               0           0
+one-probe-iced   airspeed        113.2        164               0           0
+all-probes-iced  airspeed         78.6          0             153         153
+shared-leak      altitude        475.9        188             190           2
+kinked-tube      altitude        170.1        138               0           0
+```
 
-A `pitot_Fault` names these by `sensor`, and a passage's faults by `line` and `passage`. The fields that don't apply are ignored in a call, and are 0 in a reading. Name the fields in your initializers, since `-Wextra` warns of a list that stops before `sensor`.
+A second table has three flights with noisy sensors, and says when each monitor first raises its alarm. An altimeter that sticks in level flight, at 10 s, agrees with the others until the climb. One that drifts, from 30 s, never looks frozen.
+
+```
+scenario         quantity  worst error  alarm (s)  wrong vote (s)  missed (s)  voting at (s)  frozen at (s)
+noisy-healthy    altitude          2.6          0               0           0          never          never
+altimeter-drifts altitude        131.0         94               0           0          126.4          never
+altimeter-sticks altitude       1999.5        178               0           0           42.0           12.0
+```
+
+## Scoring monitors by the fault list
+
+A reading lists the faults that are active now. If you score your monitors by that list, allow for these:
+
+- A stuck sensor that you free shows its old value, with no fault listed, until its next sample.
+- A fault that you clear isn't listed while its error dies away.
+- Only a blockage or ice of exactly 1 seals a passage. A jump settles through a blockage of 0.9999999999999999, though steps show no flow.
 
 ## The model
 
@@ -162,7 +187,7 @@ A `pitot_Fault` names these by `sensor`, and a passage's faults by `line` and `p
   - 64 / Re up to Re 2,000;
   - 0.3164 / Re^0.25 from Re 4,000 up;
   - between them, a straight line in Re from the one end's value to the other's.
-- Steps are cut into implicit ticks of at most 5 ms, whose flows are solved almost to a float's last digit. The trial's aircraft runs about 1,000 times as fast as real time.
+- Each step is cut into implicit **ticks** of at most 5 ms, whose flows are solved almost to a float's last digit. The trial's aircraft runs about 400 to 1,000 times as fast as real time, depending on the machine and the flight.
 - A climb sensor takes a move of under a nanometer in one tick for rounding, and ignores it. Even in the shortest steps, that costs at most 0.001 m/s.
 - An opening is as warm as the outside air, plus ram warming and its heater. Below freezing it collects the cloud water that strikes it, and above freezing its ice melts at 0.005 mm/s for each kelvin. That's believable, but isn't fitted to any real probe.
 - Instruments are calibrated to the standard atmosphere, and airspeed is right above Mach 1 too.
