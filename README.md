@@ -194,38 +194,79 @@ A reading lists the faults that are active now. If you score your monitors by th
 
 ## What's proved
 
-These hold for every layout, in every call that returns. They're mostly about what a call leaves alone. That a pressure is right, and that a sample has the right time, value and noise, are only tested. Each rule names any other gap in its proof.
+These hold for every layout, in every call that returns. They're mostly about what a call leaves alone, and none says that a pressure or a sample is right.
 
-- Faults and heaters on lines that a sensor doesn't tap never change its indicated value, its sample time or its true value, by even one bit. That a completely blocked tube protects the readings beyond it, on the same line, is only tested.
+- Faults and heaters on lines that a sensor doesn't tap never change its indicated value, its sample time or its true value, by even one bit.
 - A sensor's settings and faults never change the air in a line, a true value, or another sensor's reading, by even one bit.
-- A stuck sensor keeps showing one value, through steps, jumps, new settings and other faults. That its sample times go on, and what it shows once it's freed, are only tested.
-- A sealed line, or a sealed part of one, keeps exactly its air through a jump, and through a step unless the ice that seals it thaws. It's sealed if each way out is completely blocked, is iced shut, or is a leak site that isn't leaking. When ice thaws is only tested.
-- A reading lists, once each, exactly the active faults on passages that open tubes connect to its sensor, and that sensor's own. Their order is only tested.
-- A new system has your passages and sensors, no faults, every setting 0, and every heater on. That it starts settled, with your volumes and lags, is only tested.
+- A stuck sensor keeps showing one value, through steps, jumps, new settings and other faults.
+- A sealed line, or a sealed part of one, keeps exactly its air through a jump, and through a step unless the ice that seals it thaws. It's sealed if each way out is completely blocked, is iced shut, or is a leak site that isn't leaking.
+- A reading lists, once each, exactly the active faults on passages that open tubes connect to its sensor, and that sensor's own.
+- A new system has your passages and sensors, no faults, every setting 0, and every heater on.
 - Setting a fault sets that one, and switching a heater switches that one. Neither changes anything else. Giving a sensor settings leaves its faults as they are.
-- A step leaves every blockage, leak and heater switch, and every sensor's settings and faults, as they were, and changes ice only in openings. How it changes the ice is only tested.
-- A jump leaves the clock, the ice, every other fault, and every heater switch and setting as they were. That it settles the lines, and brings climb sensors to rest, is only tested.
-- A sensor with a period keeps its latest sample through a jump. That its later samples keep their times and noise, and that a sensor with period 0 samples as the jump ends, are only tested.
-- True values come from the flight path alone, so no fault changes them. The altitude is your latest, and the climb rate is the last step's change in altitude over its time, or 0 after a jump. The formula for airspeed is only tested.
-- A call is refused if a number is out of range, or a part doesn't exist or doesn't suit it, and is otherwise accepted. Whether a chamber of under 0.1 ml is large enough with its tubes is only tested, as are a refusal's reason and message.
+- A step leaves every blockage, leak and heater switch, and every sensor's settings and faults, as they were. It changes ice only in openings.
+- A jump leaves the clock, the ice, every other fault, and every heater switch and setting as they were. A sensor with a period keeps its latest sample through it.
+- True values come from the flight path alone, so no fault changes them. The altitude is your latest, and the climb rate is the last step's change in altitude over its time, or 0 after a jump.
+- A call is refused if a number that you give is out of range, or a part doesn't exist or doesn't suit it. Any other call is accepted, with one exception: the proof says nothing either way about a chamber whose own volume is under 0.1 ml.
 - A refused call changes nothing.
 
 ## What's only tested
 
-- The physics: against published tables, textbook lag, and the classic failures, such as an airspeed that follows altitude. Random lines are also compared with a slow explicit model, through faults, ice and changing weather, below Mach 1.
-- That friction follows the rule above, with no jump between its laws, and that a steady leak settles on one reading whatever the length of the steps. Flows below Re 2,000, and passages with no length, are compared with laminar friction alone.
-- That in a steady climb or descent with steady faults, once the line has settled, a climb sensor of any lag shows the model's rate. It's within 1% or 0.01 m/s, whichever is more, whether your steps are long, short or uneven.
-- That each sensor shows what's in the chambers that it taps.
-- When samples fall due, and what bias, drift, noise and rounding make of them. Random calls are compared with a slow model that takes every sample.
-- That in steady level flight with settled lines, a sensor with no noise or drift whose value is on a half rounds it away from zero at every sample.
-- That noise is normal and independent, and that a sample's time and noise don't depend on the length of the steps, or on how often you read.
-- That healthy instruments settle on the true values, and that a new line stays as it is in steady flight.
-- That a jump gives the pressures that holding its point would, even through the slightest leak, and that level flight then leaves them where they are, to within a part in ten million, unless the ice changes.
-- That one long step gives what many short ones do, and that after a sudden fault each chamber gains or loses just what its passages can carry.
-- That a fault that isn't listed makes no difference to a reading, and that ice stays from 0 to 1 and never grows in dry air.
-- That numbers at the ends of their ranges give finite readings.
-- The C caller, by test/hosts.sh. That includes carrying on, with `pitot_TRY`, after an unknown `kind` or `faces`.
+Tests check these on chosen and random cases, and no proof covers them.
+
+### Air and ice
+
+- The physics agrees with published tables, textbook lag, and the classic failures, such as an airspeed that follows altitude. Random lines agree with a slow explicit model, through faults, ice and changing weather, below Mach 1.
+- A new system starts settled, with your volumes and lags, and stays as it is in steady flight. Healthy instruments settle on the true values, and the formula for the true value of airspeed is right.
+- Friction follows the rule above, with no jump between its laws, and a steady leak settles on one reading whatever the length of the steps. Flows below Re 2,000, and passages with no length, agree with laminar friction alone.
+- One long step gives what many short ones do. After a sudden fault, each chamber gains or loses just what its passages can carry.
+- Ice grows, and thaws, when and as fast as the model says. It stays from 0 to 1, and never grows in dry air.
+- A jump gives the pressures that holding its point would, even through the slightest leak, and brings climb sensors to rest. Level flight then leaves the pressures where they are, to within a part in ten million, unless the ice changes.
+
+### Sensors
+
+- Each sensor shows what's in the chambers that it taps.
+- In a steady climb or descent with steady faults, once the line has settled, a climb sensor of any lag shows the model's rate. It's within 1% or 0.01 m/s, whichever is more, whether your steps are long, short or uneven.
+- Samples fall due at the right times, and have the right bias, drift, noise and rounding. Random calls agree with a slow model that takes every sample.
+- A stuck sensor's sample times go on, and once it's freed, its next sample is right.
+- A sensor with period 0 samples as a jump ends, and one with a period keeps the times and the noise of its later samples.
+- In steady level flight with settled lines, a sensor with no noise or drift whose value is on a half rounds it away from zero at every sample.
+- Noise is normal and independent. A sample's time and noise don't depend on the length of the steps, or on how often you read.
+
+### Faults and calls
+
+- A completely blocked tube protects the readings beyond it, on the same line.
+- A fault that you set and that a reading doesn't list makes no difference to it, and a reading lists its faults in a fixed order.
+- A chamber of under 0.1 ml is accepted just if its halves of the tubes that join it bring it up to that.
+- A refusal has the right reason and message.
+- Numbers at the ends of their ranges give finite readings.
+- The C programs work as described here. A caller can carry on, with `pitot_TRY`, after an unknown `kind` or `faces` in a call that edits no system.
 
 ## What's checked at run time
 
-No proof says that every call returns. Indexes and sums inside the library, and that each flow is found and is a finite number, are checked as it runs, where a bug would abort the program.
+No proof says that every call returns. The library checks these as it runs, and a bug that broke one would stop the call, just as an unknown `kind` does.
+
+- Each index is in range, and no sum of whole numbers overflows.
+- Each amount of air that goes into or out of a chamber is a finite number.
+- The search for the speed of a flow above Re 2,000, in one passage, ends within its limit of passes.
+
+Nothing checks that a line's flows and pressures end up agreeing. A tick corrects its flows up to 50 times, and a new line or a jump takes up to 100 passes. One that runs out just goes on with what it has, so that these are enough is only tested.
+
+## Working on it
+
+```sh
+stet test --fix                  # after each edit
+stet prove --thorough            # before a change lands,
+stet test --thorough --scripts   # along with this, which also tests the C programs
+```
+
+| Where | What's there |
+|-|-|
+| pitot.stet | The calls that C can make, and the claims that are proved of them |
+| flying.stet | How a step ticks the lines and samples the sensors |
+| terms.stet, isolation.stet | The terms that those claims use, and the laws on what a fault can't change |
+| src/line.stet, src/line/ | One line, with its faults, its heaters, its tick and its jump |
+| src/solver.stet | How a line's flows and pressures are found |
+| The rest of src/ | The parts, the sensors and the physics, with their tests beside them |
+| pitot.tests, tests/ | Tests of whole systems. A file in tests/ has one subject, and tests/helpers/ has what they share |
+| hosts/c/ | The C programs and their tests, which test/hosts.sh runs |
+| NOTES.md | The rules that must always hold, and the finer ones that this page leaves out |
