@@ -36,6 +36,8 @@ pub fn Network.new(node_count: Int, edges: [(Int, Int)]) -> Network {
   Network { link_of_edge, link_count: planner.link_count, removals }
 }
 
+pub fn Network.edge_count(self) -> Int { @link_of_edge.size }
+
 // Returns x. The weights are in the order of the edges that the network was made with.
 pub fn Network.solve(self, take nodes: List<Node>, edge_weights: [F64]) -> List<F64> {
   var weights = List.filled(@link_count, 0.0)

@@ -198,6 +198,7 @@ fn Problem.balance(self, flow: fn(Int) -> F64, slopes: [F64], uptake: fn(Int) ->
   })
 
   var tube_slopes = List<F64>()
+  tube_slopes.reserve(@plumbing.network.edge_count())
   for at, passage in @plumbing.passages {
     (start, outflow) = (passage.start(), flow(at))
     nodes[start].supply -= outflow
